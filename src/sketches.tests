@@ -1,0 +1,40 @@
+// Small traces for tests, in which each sector is filled with one letter.
+import ./disk { Content, sector_size }
+import ./trace { Trace }
+
+// Records steps such as "1=ab flush confirm", where 1=ab writes a to sector 1 and b to sector 2.
+// A period stands for a blank sector. A new save begins after each confirmation.
+pub fn sketch(sector_count: Size, steps: Str) -> Trace {
+  var trace = Trace.new(sector_count)
+  trace.begin_save()
+  for step in steps.words() {
+    if step == "flush" {
+      trace.flush()
+    } else if step == "confirm" {
+      trace.confirm()
+      trace.begin_save()
+    } else {
+      (digits, some(letters)) = step.cut('=') else panic("a step is flush, confirm or a write")
+      first = digits.to_int() else panic("a write starts with its sector")
+      bytes = letters.bytes.flat_map(letter => List.filled(sector_size, byte_for(letter)))
+      trace.write("data", first, bytes)
+    }
+  }
+
+  trace
+}
+
+fn byte_for(letter: u8) -> u8 {
+  if letter == '.' { 0 } else { letter }
+}
+
+// Returns the letter that each of a disk's sectors holds.
+pub fn spelled(trace: Trace, image: [Content]) -> Text {
+  var letters = ""
+  for sector in 0..image.size {
+    byte = trace.pool.disk(image).sector(sector)[0]
+    letters.push_char(if byte == 0 { '.' } else { Char(byte) })
+  }
+
+  letters
+}

@@ -1,0 +1,73 @@
+// A simulated disk that records what a save routine does to it.
+import ./disk { Content, Image, Pool, sector_size }
+
+// The label says what the write is for, such as "journal".
+pub data Write { label: Text, first: Size, contents: List<Content> }
+
+pub fn Write.covers(self, sector: Int) -> Bool { @first <= sector < @first + @contents.size }
+
+// To confirm a save is to tell the player that it's safe.
+pub type Action = write(Write) | flush | confirm
+
+// Saves are numbered from 1.
+pub data Step { save: Size, action: Action }
+
+// The disk starts out blank. Throughout the program, a step is named by its position in `steps`,
+// and a cut by the number of steps that were done before the power failed.
+pub type Trace {
+  pub readonly sector_count: Size,
+  pub readonly pool: Pool,
+  pub readonly steps: List<Step> = [],
+  current_save: Size = 0,
+}
+
+pub fn Trace.new(sector_count: Size) -> Trace { Trace { sector_count, pool: Pool.new() } }
+
+pub fn Trace.begin_save(edit self) { @current_save += 1 }
+
+pub fn Trace.write(edit self, label: Str, first: Size, bytes: [u8]) {
+  require bytes.size > 0, bytes.size % sector_size == 0
+  require first + bytes.size / sector_size <= @sector_count
+
+  var contents = List<Content>()
+  for sector in bytes.chunks(sector_size) { contents.push(@pool.add(sector)) }
+  @record(:write(Write { label, first, contents }))
+}
+
+pub fn Trace.flush(edit self) { @record(:flush) }
+
+pub fn Trace.confirm(edit self) { @record(:confirm) }
+
+fn Trace.record(edit self, take action: Action) {
+  @steps.push(Step { save: @current_save, action })
+}
+
+// Returns how many steps the last flush before the cut made durable. The writes from there up to
+// the cut are pending.
+pub fn Trace.flushed_steps(self, cut: Int) -> Int {
+  require 0 <= cut <= @steps.size
+
+  last_flush = @steps[..cut].find_last_where(step => step.action is :flush) else return 0
+  last_flush + 1
+}
+
+// Returns the last save that was confirmed before the cut, or 0 if none was.
+pub fn Trace.confirmed_save(self, cut: Int) -> Size {
+  require 0 <= cut <= @steps.size
+
+  @steps[..cut].last_where(step => step.action is :confirm)?.save else 0
+}
+
+// Returns the disk that results if each write before the cut lands, whole and in order.
+pub fn Trace.image_after(self, cut: Int) -> Image {
+  require 0 <= cut <= @steps.size
+
+  var image = List.filled(@sector_count, disk.blank)
+  for step in @steps[..cut] {
+    if step.action is :write(write) {
+      image[write.first..write.first + write.contents.size].copy_from(write.contents)
+    }
+  }
+
+  image
+}
