@@ -1,0 +1,107 @@
+// One particular power cut, and the disk that it leaves.
+import ./disk { Content, Image }
+import ./trace { Trace, Write }
+
+// What can happen to a pending write, which is named by its step.
+pub type Fault =
+  | lost(step: Size)                // none of it lands
+  | torn(step: Size, sector: Size)  // this one of its sectors doesn't land
+  | late(step: Size, after: Size)   // it's held back until a later pending write has had its turn
+
+pub fn Fault.step(self) -> Size {
+  match self {
+    :lost(step) | :torn(step, _) | :late(step, _) => step
+  }
+}
+
+// The power fails once `cut` steps are done. Pending writes land whole and in order, except as the
+// faults say.
+pub data Crash { cut: Size, faults: List<Fault> = [] }
+
+pub fn Crash.without_fault(self, at: Int) -> Crash {
+  require 0 <= at < @faults.size
+
+  Crash { cut: @cut, faults: @faults[..at] + @faults[at + 1..] }
+}
+
+// The reasons that a fault can't happen.
+pub table Impossible | message: Str {
+  after_cut          | "it names a step that comes after the power cut"
+  not_a_write        | "it names a step that isn't a write"
+  flushed            | "it would undo a completed flush"
+  outside_write      | "that write doesn't cover that sector"
+  not_later          | "a write can only be held back until after a later one"
+}
+
+pub fn Fault.why_impossible(self, trace: Trace, cut: Size) -> Impossible? {
+  require cut <= trace.steps.size
+
+  step = @step()
+  if step >= cut { return :after_cut }
+  :write(write) = trace.steps[step].action else return :not_a_write
+  if step < trace.flushed_steps(cut) { return :flushed }
+  match self {
+    :lost(_) => none
+    :torn(_, sector) => if write.covers(sector) { none } else { :outside_write }
+    :late(_, after) => {
+      if after <= step { return :not_later }
+      if after >= cut { return :after_cut }
+      if trace.steps[after].action is :write(_) { none } else { :not_a_write }
+    }
+  }
+}
+
+pub fn Crash.is_possible(self, trace: Trace) -> Bool {
+  @cut <= trace.steps.size and @faults.all(fault => fault.why_impossible(trace, @cut) is none)
+}
+
+// Returns the disk that the crash leaves.
+pub fn Crash.replay(self, trace: Trace) -> Image {
+  require @is_possible(trace)
+
+  flushed = trace.flushed_steps(@cut)
+  var image = trace.image_after(flushed)
+  for step in @landing_order(flushed) {
+    :write(write) = trace.steps[step].action else continue
+    if @faults.has(:lost(step)) { continue }
+    for offset, content in write.contents {
+      sector = write.first + offset
+      if not @faults.has(:torn(step, sector)) { image[sector] = content }
+    }
+  }
+
+  image
+}
+
+// Returns the pending steps, in the order that the disk gets to them.
+fn Crash.landing_order(self, flushed: Size) -> List<Size> {
+  var order = List<Size>()
+  for turn in flushed..@cut {
+    if not @faults.any(fault => fault is :late(held, _) and held == turn) { order.push(turn) }
+    for fault in @faults {
+      if fault is :late(held, after) and after == turn { order.push(held) }
+    }
+  }
+
+  order
+}
+
+// Returns a crash that leaves this disk, which has to be one that the cut can leave. Tears are
+// enough to explain any such disk, since a lost or an overtaken write only leaves sectors with an
+// older content.
+pub fn Crash.explaining(trace: Trace, cut: Size, image: [Content]) -> Crash {
+  require cut <= trace.steps.size
+
+  var faults = List<Fault>(), is_explained = List.filled(image.size, false)
+  for step in reverse trace.flushed_steps(cut)..cut {
+    :write(write) = trace.steps[step].action else continue
+    for offset, content in reverse write.contents {
+      sector = write.first + offset
+      if content == image[sector] { is_explained[sector] = true }
+      if not is_explained[sector] { faults.push(:torn(step, sector)) }
+    }
+  }
+
+  faults.reverse()
+  Crash { cut, faults }
+}
