@@ -1,0 +1,115 @@
+import ./brute_force { Move, Moves, brute_force, flushed_and_pending, script, sector_count }
+import ./crash { Crash }
+import ./sketches { sketch, spelled }
+
+const no_limit = 1_000_000
+
+// Returns each cut and disk that's visited, in order.
+fn visits(trace: Trace, limit: Int = no_limit) -> (List<(Int, Text)>, Coverage) {
+  var seen = List<(Int, Text)>()
+  coverage = each_state(trace, limit, (cut, edit overlay) => {
+    seen.push((cut, spelled(trace, overlay.image)))
+  })
+
+  (seen, coverage)
+}
+
+fn expect_same_as_brute_force(moves: [Move]) {
+  var expected = List<(Int, Text)>(), known = Set<Text>(), duplicates = 0
+  for cut in 0..=moves.size {
+    if moves[..cut].last() == :confirm { known = Set() }
+    for state in brute_force(moves[..cut]) {
+      if known.add(state) { expected.push((cut, state)) } else { duplicates += 1 }
+    }
+  }
+
+  (seen, coverage) = visits(sketch(sector_count, script(moves)))
+  expect seen.sorted() == expected.sorted()
+  expect coverage == Coverage { visited: expected.size, duplicates }
+}
+
+test "it reaches exactly the states that brute force does, once for each confirmation" (
+  moves: Moves,
+) {
+  expect_same_as_brute_force(moves)
+}
+
+test "it agrees with brute force on every trace of four steps from a small set" {
+  choices: List<Move> = [
+    :write(0, [:a, :b]),
+    :write(1, [:c, :a]),
+    :write(0, [:blank, :b, :c]),
+    :write(1, [:a]),
+    :flush,
+    :confirm,
+  ]
+
+  for code in 0..choices.size.pow(4) {
+    expect_same_as_brute_force(
+      List.filled_by(4, at => choices[code / choices.size.pow(at) % choices.size])
+    )
+  }
+}
+
+test "no state undoes a completed flush" (moves: Moves) {
+  (seen, _) = visits(sketch(sector_count, script(moves)))
+  for (cut, state) in seen {
+    (flushed, pending) = flushed_and_pending(moves[..cut])
+    for sector, letter in state.bytes {
+      expect letter == flushed[sector]
+        or pending.any(((first, text)) => text.get(sector - first) == letter)
+    }
+  }
+}
+
+test "each state's explanation replays to that state" (moves: Moves) {
+  trace = sketch(sector_count, script(moves))
+  _ = each_state(trace, no_limit, (cut, edit overlay) => {
+    expect Crash.explaining(trace, cut, overlay.image).replay(trace) == overlay.image
+  })
+}
+
+test "a cut that's over the limit tries the simplest states, and is listed as unfinished" {
+  (seen, coverage) = visits(sketch(3, "0=abc"), limit: 4)
+  expect seen.map(((_, state)) => state) == ["...", "abc", ".bc", "a.c", "ab."]
+  expect coverage.unfinished == [Unfinished { cut: 1, state_count: 8 }]
+}
+
+test "a cut is unfinished exactly when it has more states than the limit" (
+  moves: Moves,
+  small: u8,
+) {
+  limit = Int(small) % 20 + 1
+  (seen, coverage) = visits(sketch(sector_count, script(moves)), limit)
+  for cut in 0..=moves.size {
+    states = brute_force(moves[..cut])
+    is_listed = coverage.unfinished.has(Unfinished { cut, state_count: states.size })
+    expect is_listed == (states.size > limit)
+    if is_listed { continue }
+
+    // An unfinished cut mustn't make a later one skip what it never got to.
+    since = (moves[..cut].find_last_where(move => move == :confirm) else -1) + 1
+    expect states.all(state => seen.any(((at, disk)) => since <= at <= cut and disk == state))
+  }
+}
+
+test "a count that's too large for an Int is none" {
+  (_, coverage) = visits(sketch(70, "0={"a".repeat(70)}"), limit: 1)
+  expect coverage.unfinished == [Unfinished { cut: 1, state_count: none }]
+}
+
+test "the nearer states each restore one sector, and the state is then put back" {
+  trace = sketch(3, "0=abc")
+  var nearer = List<Text>()
+  _ = each_state(trace, no_limit, (_, edit overlay) => {
+    if spelled(trace, overlay.image) != ".b." { return }
+    expect not overlay.any_nearer(image => {
+      nearer.push(spelled(trace, image))
+      false
+    })
+
+    expect overlay.any_nearer(_ => true) and spelled(trace, overlay.image) == ".b."
+  })
+
+  expect nearer == ["ab.", ".bc"]
+}
