@@ -1,0 +1,33 @@
+// One routine's run over a playthrough: what it did to the disk, and how it reads a disk back.
+import ./disk { Content }
+import ./game { Loaded, Playthrough, SaveCount, SectorCount }
+import ./routines/catalog { Routine }
+import ./trace { Trace }
+
+pub type Session {
+  pub readonly routine: Routine,
+  pub readonly game: Playthrough,
+  pub readonly game_sectors: SectorCount,
+  pub readonly trace: Trace,
+}
+
+pub fn Session.new(routine: Routine, save_count: SaveCount, game_sectors: SectorCount) -> Session {
+  game = Playthrough.new(save_count, game_sectors)
+  var trace = Trace.new(catalog.disk_sectors(game_sectors))
+  for at, bytes in game.saves {
+    trace.begin_save()
+    routine.save(edit trace, at + 1, bytes)
+  }
+
+  Session { routine, game, game_sectors, trace }
+}
+
+// Runs the routine's loader, which sees nothing but the disk.
+pub fn Session.load_bytes(self, image: [Content]) -> List<u8>? {
+  @routine.load(@trace.pool.disk(image), @game_sectors)
+}
+
+pub fn Session.load(self, image: [Content]) -> Loaded {
+  bytes = @load_bytes(image) else return :nothing
+  @game.identify(bytes)
+}
