@@ -1,5 +1,7 @@
 // Small traces for tests, in which each sector is filled with one letter.
+import splitmix
 import ./disk { Content, sector_size }
+import ./game { Loaded }
 import ./trace { Trace }
 
 // Records steps such as "1=ab flush confirm", where 1=ab writes a to sector 1 and b to sector 2.
@@ -37,4 +39,20 @@ pub fn spelled(trace: Trace, image: [Content]) -> Text {
   }
 
   letters
+}
+
+// A loader with no pattern to it, which is fine on about half of all disks.
+pub fn arbitrary_loader(seed: u64, image: [Content]) -> Loaded {
+  var hash = seed
+  for content in image {
+    hash = splitmix.mix(hash +% splitmix.increment +% u64(content))
+  }
+
+  match hash % 8 {
+    0 => :jumble
+    1 => :nothing
+    2 => :save(1)
+    3 => :save(2)
+    else => :save(99)
+  }
 }

@@ -1,0 +1,102 @@
+// Turns a crash that loses progress into a minimal one.
+import ./crash { Crash, Fault }
+import ./disk { Content }
+import ./game { Harm, Loaded }
+import ./trace { Trace, Write }
+
+pub data Failure { crash: Crash, harm: Harm }
+
+// Replays the crash, runs the loader on the disk that it leaves, and judges what that loads.
+pub fn harm_of(crash: Crash, trace: Trace, load: pure fn([Content]) -> Loaded) -> Harm? {
+  load(crash.replay(trace)).harm(trace.confirmed_save(crash.cut))
+}
+
+// Returns a failure that needs every one of its faults: without any one, the game loads properly.
+//
+// It terminates because each change leaves fewer faults, or else fewer tears, or else fewer lost
+// writes, or else an earlier cut.
+pub fn shrink(start: Crash, trace: Trace, load: pure fn([Content]) -> Loaded) -> Failure {
+  harm = harm_of(start, trace, load) else panic("a crash that's shrunk has to lose progress")
+  var failure = Failure { crash: start, harm }
+  loop {
+    // Whole writes come first. Putting back one sector of a write that vanished would turn the
+    // failure into a tear, which may do a different harm.
+    failure = same_harm(failure, with_whole_write_lost(failure.crash), trace, load)
+      else with_fewer_faults(failure.crash, trace, load)
+      else same_harm(failure, with_earlier_cut(failure.crash, trace), trace, load)
+      else same_harm(failure, with_loss_as_reordering(failure.crash, trace), trace, load)
+      else return failure
+  }
+}
+
+// Any harm counts here, so that no fault is kept just because it changes how the game is broken.
+fn with_fewer_faults(crash: Crash, trace: Trace, load: pure fn([Content]) -> Loaded) -> Failure? {
+  for at in 0..crash.faults.size {
+    smaller = crash.without_fault(at)
+    if harm_of(smaller, trace, load) is some(harm) { return Failure { crash: smaller, harm } }
+  }
+
+  none
+}
+
+// Returns the first of the candidates that does the same harm as the failure.
+fn same_harm(
+  failure: Failure,
+  candidates: [Crash],
+  trace: Trace,
+  load: pure fn([Content]) -> Loaded,
+) -> Failure? {
+  for crash in candidates {
+    if harm_of(crash, trace, load) == failure.harm { return Failure { crash, harm: failure.harm } }
+  }
+
+  none
+}
+
+// With these, a report only speaks of a tear if losing the whole write wouldn't do the same.
+fn with_whole_write_lost(crash: Crash) -> List<Crash> {
+  var torn_steps = List<Size>()
+  for fault in crash.faults {
+    if fault is :torn(step, _) { torn_steps.push_unique(step) }
+  }
+
+  torn_steps.map(step => replacing_faults(crash, step, :lost(step)))
+}
+
+fn with_earlier_cut(crash: Crash, trace: Trace) -> List<Crash> {
+  var candidates = List<Crash>()
+  for cut in trace.flushed_steps(crash.cut)..crash.cut {
+    faults = crash.faults.filter(fault => fault.why_impossible(trace, cut) is none)
+    candidates.push(Crash { cut, faults })
+  }
+
+  candidates
+}
+
+// A write that seems to have vanished may have been overwritten by an earlier one that landed late.
+// That needs less of the disk, since it drops nothing.
+fn with_loss_as_reordering(crash: Crash, trace: Trace) -> List<Crash> {
+  var candidates = List<Crash>()
+  for fault in crash.faults {
+    :lost(step) = fault else continue
+    :write(lost) = trace.steps[step].action else panic("only a write can be lost")
+    for earlier in reverse trace.flushed_steps(crash.cut)..step {
+      :write(write) = trace.steps[earlier].action else continue
+      if overlap(write, lost) and crash.faults.all(other => other.step() != earlier) {
+        candidates.push(replacing_faults(crash, step, :late(earlier, step)))
+      }
+    }
+  }
+
+  candidates
+}
+
+fn overlap(a: Write, b: Write) -> Bool { a.covers(b.first) or b.covers(a.first) }
+
+// Returns the crash with `fault` in place of all the faults of this step.
+fn replacing_faults(crash: Crash, step: Size, fault: Fault) -> Crash {
+  var faults = crash.faults.filter(other => other.step() != step)
+  faults.push(fault)
+  faults.sort_by(other => other.step())
+  Crash { cut: crash.cut, faults }
+}
