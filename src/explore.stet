@@ -1,0 +1,86 @@
+// Runs a loader on every state of a trace, and finds each way that it loses progress.
+import ./crash { Crash, Fault }
+import ./disk { Content }
+import ./game { Harm, Loaded }
+import ./shrink { Failure }
+import ./states { Coverage }
+import ./trace { Step, Trace }
+
+// `failing` counts the states that lose progress. `failures` has one example of each way.
+pub data Findings { coverage: Coverage, failing: Int, failures: List<Failure> }
+
+pub type Verdict = safe | unfinished | loses_progress
+
+pub fn Findings.verdict(self) -> Verdict {
+  claim (result == :loses_progress) == (@failing > 0)
+  claim (result == :safe) == (@failing <= 0 and @coverage.unfinished.size == 0)
+
+  if @failing > 0 { return :loses_progress }
+  if @coverage.unfinished.is_empty() { :safe } else { :unfinished }
+}
+
+pub fn explore(trace: Trace, limit: Int, load: pure fn([Content]) -> Loaded) -> Findings {
+  require limit > 0
+
+  confirmed_at = List.filled_by(trace.steps.size + 1, cut => trace.confirmed_save(cut))
+  var failing = 0, examples = Map<Way, Failure>()
+  var latest_cut = List.filled(Harm.all.size, -1)  // For each harm, where it was last seen.
+  coverage = states.each_state(trace, limit, (cut, edit overlay) => {
+    confirmed = confirmed_at[cut]
+    harm = load(overlay.image).harm(confirmed) else return
+    failing += 1
+
+    // Most failing states only add damage to a simpler one, which has had its own visit. Shrinking
+    // those would be slow and find nothing new, unless they do a harm that this cut hasn't shown.
+    is_new_harm = replace(edit latest_cut[Int(harm)], cut) != cut
+    if not is_new_harm and overlay.any_nearer(image => load(image).harm(confirmed) is not none) {
+      return
+    }
+
+    failure = shrink.shrink(Crash.explaining(trace, cut, overlay.image), trace, load)
+    edit example = examples.get_or_insert(way_of(failure, trace), failure)
+    if rank(failure, trace) < rank(example, trace) { example = failure }
+  })
+
+  Findings {
+    coverage,
+    failing,
+    failures: examples.values()
+      .sorted_by(failure => (failure.crash.faults.size, failure.crash.cut)),
+  }
+}
+
+// The best example has the fewest faults, and then a confirmed save at stake. Lower is better.
+fn rank(failure: Failure, trace: Trace) -> (Int, Bool) {
+  (failure.crash.faults.size, trace.confirmed_save(failure.crash.cut) == 0)
+}
+
+// What's left of a failure if you ignore which save and which sectors it happens to.
+data Way { harm: Harm, last_step: Text?, faults: List<(FaultKind, Text)> }
+
+type FaultKind = lost | torn | late
+
+fn way_of(failure: Failure, trace: Trace) -> Way {
+  var faults = List<(FaultKind, Text)>()
+  for fault in failure.crash.faults {
+    faults.push_unique((kind_of(fault), role_of(trace.steps[fault.step()])))
+  }
+
+  faults.sort_by(((kind, role)) => (Int(kind), role[..]))
+  last_step = trace.steps[..failure.crash.cut].last().map(step => role_of(step))
+  Way { harm: failure.harm, last_step, faults }
+}
+
+table kind_of(fault: Fault) -> FaultKind {
+  :lost(_)    => :lost
+  :torn(_, _) => :torn
+  :late(_, _) => :late
+}
+
+fn role_of(step: Step) -> Text {
+  match step.action {
+    :write(write) => "write {write.label}"
+    :flush => "flush"
+    :confirm => "confirm"
+  }
+}

@@ -1,0 +1,90 @@
+import ./brute_force { Moves, script, sector_count }
+import ./routines/catalog { Routine }
+import ./session { Session }
+import ./sketches { arbitrary_loader, sketch }
+
+const no_limit = 1_000_000
+
+test "whatever the loader, each failing state is counted, and something is reported if any is" (
+  moves: Moves,
+  seed: u64,
+) {
+  trace = sketch(sector_count, script(moves))
+  var failing = 0
+  coverage = states.each_state(trace, no_limit, (cut, edit overlay) => {
+    loaded = arbitrary_loader(seed, overlay.image)
+    failing += Int(loaded.harm(trace.confirmed_save(cut)) is not none)
+  })
+
+  findings = explore(trace, no_limit, image => arbitrary_loader(seed, image))
+  expect findings.coverage == coverage and findings.failing == failing
+  expect findings.failures.is_empty() == (failing == 0)
+}
+
+test "a disk that was fine before a confirmation is judged again after it" {
+  findings = explore(sketch(1, "0=a confirm flush"), no_limit, image => {
+    if image[0] == disk.blank { :nothing } else { :save(1) }
+  })
+
+  expect findings.failures
+    == [Failure { crash: Crash { cut: 2, faults: [:lost(0)] }, harm: :wiped }]
+}
+
+test "a harm that only shows when a whole write vanishes isn't hidden by the tears before it" {
+  findings = explore(sketch(2, "0=ab confirm"), no_limit, image => {
+    match image.count(content => content == disk.blank) {
+      0 => :save(1)
+      1 => :jumble
+      else => :nothing
+    }
+  })
+
+  expect findings.failures.map(failure => failure.harm) == [:corrupt, :wiped]
+}
+
+fn explored(session: Session, limit: Int = no_limit) -> Findings {
+  explore(session.trace, limit, image => session.load(image))
+}
+
+// Worked out by hand from what each routine does.
+table expected_harms(routine: Routine) -> List<Harm> {
+  :in_place            => [:corrupt]
+  :in_place_checked    => [:wiped]
+  :slots               => []
+  :slots_early_confirm => [:rolled_back, :wiped]
+  :slots_no_fallback   => [:wiped]
+  :slots_no_flush      => [:rolled_back, :wiped]
+}
+
+test "the sound routines are safe, and the broken ones do the harm that's expected" {
+  routine = each(Routine.all)
+  findings = explored(Session.new(routine, 3, each(2, 3)))
+  harms = Harm.all.filter(harm => findings.failures.any(failure => failure.harm == harm))
+  expect harms == expected_harms(routine)
+  expect findings.verdict() == if harms.is_empty() { Verdict.safe } else { Verdict.loses_progress }
+}
+
+test "each routine's failures replay, and need each of their faults" {
+  session = Session.new(each(Routine.all), 4, 2)
+  for failure in explored(session, each(5, no_limit)).failures {
+    crash = failure.crash
+    confirmed = session.trace.confirmed_save(crash.cut)
+    expect session.load(crash.replay(session.trace)).harm(confirmed) == failure.harm
+    for at in 0..crash.faults.size {
+      expect session.load(crash.without_fault(at).replay(session.trace)).harm(confirmed) is none
+    }
+  }
+}
+
+test "failures that differ only in their save or their sector are one way" {
+  findings = explored(Session.new(:slots_no_fallback, 5, 4))
+  expect findings.failing > 50
+  expect findings.failures
+    == [Failure { crash: Crash { cut: 4, faults: [:torn(3, 6)] }, harm: :wiped }]
+}
+
+test "a sound routine isn't called safe if states were left out" {
+  session = Session.new(:slots, 2, 3)
+  expect explored(session, 15).verdict() == :unfinished
+  expect explored(session, 16).verdict() == :safe
+}
