@@ -69,6 +69,25 @@ pub fn Playthrough.identify(self, bytes: [u8]) -> Loaded {
   if 1 <= number <= @saves.size and @saves[number - 1] == bytes { :save(number) } else { :jumble }
 }
 
+// Returns the save that each of a jumble's sectors came from, if any. A room that was left alone is
+// in several saves, and counts toward the hero's if it can, or else the latest.
+pub fn Playthrough.sources(self, bytes: [u8]) -> List<Size?> {
+  var sources = List<Size?>()
+  for start in 0..bytes.size by sector_size {
+    end = start + sector_size
+    var source: Size? = none
+    for at, save in @saves {
+      if save[start..end] != bytes[start..end] { continue }
+      source = at + 1
+      if sources.first() is some(heros) and source == heros { break }
+    }
+
+    sources.push(source)
+  }
+
+  sources
+}
+
 pub table Harm | title: Str {
   corrupt      | "Corrupt progress"
   rolled_back  | "A confirmed save is rolled back"
