@@ -70,19 +70,13 @@ pub fn Playthrough.identify(self, bytes: [u8]) -> Loaded {
 }
 
 // Returns the save that each of a jumble's sectors came from, if any. A room that was left alone is
-// in several saves, and counts toward the hero's if it can, or else the latest.
-pub fn Playthrough.sources(self, bytes: [u8]) -> List<Size?> {
+// the same in several saves, and counts toward the latest of those that had begun.
+pub fn Playthrough.sources(self, bytes: [u8], saves_begun: Size) -> List<Size?> {
   var sources = List<Size?>()
   for start in 0..bytes.size by sector_size {
     end = start + sector_size
-    var source: Size? = none
-    for at, save in @saves {
-      if save[start..end] != bytes[start..end] { continue }
-      source = at + 1
-      if sources.first() is some(heros) and source == heros { break }
-    }
-
-    sources.push(source)
+    at = @saves[..saves_begun].find_last_where(save => save[start..end] == bytes[start..end])
+    sources.push(at.map(index => Size(index + 1)))
   }
 
   sources

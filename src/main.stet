@@ -1,11 +1,14 @@
 // crash-explorer: tries the disk states that a power cut could leave during a game save.
 import cli
 import io
+import parallel
 import system
 import unicode
 import ./crash { Crash, Fault }
+import ./explore { Verdict }
 import ./game { SaveCount, SectorCount }
 import ./notation
+import ./report { Checked }
 import ./routines/catalog { Routine }
 import ./session { Session }
 import ./shrink
@@ -20,9 +23,18 @@ data Options {
 }
 
 type Command =
-  | list  // list the save routines
-  // cut the power after step CUT, with faults such as lost:4, torn:4:9 or late:1:5
+  // explore the named routines, or all of them
+  | check(routines: List<Routine>, CheckOptions)
+  // cut the power after step CUT, with faults like lost:4, torn:4:9 or late:1:5
   | replay(routine: Routine, cut: Size, faults: List<Text>)
+  // list the save routines
+  | list
+
+data CheckOptions {
+  limit: Limit = 1_000_000,  // the most states to try for a cut after any one step
+}
+
+type Limit = Int where it > 0, "has to be at least 1"
 
 Options is cli.Cli { command as "COMMAND" }
 
@@ -33,6 +45,27 @@ type BadReplay { message: Text }
 
 const lost_progress_code: u8 = 1
 const bad_input_code: u8 = 2
+const unfinished_code: u8 = 3
+
+fn check(routines: [Routine], options: Options, limit: Limit) -> Answer {
+  results = parallel.map(routines, routine => {
+    session = Session.new(routine, options.saves, options.sectors)
+    findings = explore.explore(session.trace, limit, image => session.load(image))
+    Checked { session, findings }
+  })
+
+  Answer {
+    text: report.write(results, limit),
+    exit_code: exit_code_for(results.map(checked => checked.findings.verdict())),
+  }
+}
+
+fn exit_code_for(verdicts: [Verdict]) -> u8 {
+  claim (result == 0) == every verdict in verdicts { verdict == :safe }
+
+  if verdicts.has(:loses_progress) { return lost_progress_code }
+  if verdicts.has(:unfinished) { unfinished_code } else { 0 }
+}
 
 fn list() -> Answer {
   rows: List<List<Text>> = Routine.all.map(routine => [routine.title(), routine.summary])
@@ -68,6 +101,8 @@ fn replay(session: Session, cut: Size, words: [Text]) -> Answer {
 
 fn run(options: Options) -> Answer {
   match options.command {
+    :check(named, CheckOptions { limit }) =>
+      check(if named.is_empty() { Routine.all } else { named }, options, limit)
     :list => list()
     :replay(routine, cut, faults) =>
       replay(Session.new(routine, options.saves, options.sectors), cut, faults)

@@ -47,8 +47,93 @@ test "a replay that can't happen is refused" with scenarios {
 
 test "a bad command line exits with 2" with scenarios {
   with_tool(() => {
-    for line in ["", "replay nothing 1", "replay slots -1", "list --saves 0", "list --sectors 65"] {
+    for line in [
+      "", "replay nothing 1", "replay slots -1", "list --saves 0", "list --sectors 65",
+      "check --limit 0",
+    ] {
       expect run_command(line) is CommandResult { exit_code: 2, stdout: "", .. }
+    }
+  })
+}
+
+test "a sound routine is reported as safe" with scenarios {
+  with_tool(() => {
+    expect run_command("check slots --sectors 2") == CommandResult {
+      stdout: """
+        == slots: safe
+        Alternates between two slots, and loads the newest whole one.
+        Disks: 25 tried, 0 failed, 6 skipped as duplicates.
+
+        """,
+    }
+  })
+}
+
+test "a broken routine is reported with a timeline for each way" with scenarios {
+  with_tool(() => {
+    expect run_command("check slots-no-fallback --saves 2 --sectors 2") == CommandResult {
+      exit_code: 1,
+      stdout: """
+        == slots-no-fallback: LOSES PROGRESS in 1 way
+        Like slots, but the loader only tries the newest slot.
+        Disks: 17 tried, 3 failed, 4 skipped as duplicates.
+
+          1. All progress is gone
+             ...  save 1 is confirmed and flushed
+               4  save 2  write slot to sectors 3-5  TEARS, losing sector 4
+                  POWER CUT
+             The game finds no save, though save 1 was confirmed.
+             Replay: crash-explorer replay slots-no-fallback 4 torn:4:4 --saves 2 --sectors 2
+
+        """,
+    }
+  })
+}
+
+test "a save with too many states is named, and the routine isn't called safe" with scenarios {
+  with_tool(() => {
+    expect run_command("check slots --saves 1 --sectors 2 --limit 7") == CommandResult {
+      exit_code: 3,
+      stdout: """
+        == slots: UNFINISHED, with no failure so far
+        Alternates between two slots, and loads the newest whole one.
+        Disks: 10 tried, 0 failed, 0 skipped as duplicates.
+        Save 1 has too many states to finish: 8 after step 1, and --limit is 7.
+
+        """,
+    }
+
+    broken = run_command("check slots-no-flush --sectors 2 --limit 64")
+    expect broken.exit_code == 1 and broken.stdout.contains("ways (unfinished)\n")
+    expect broken.stdout.count("too many states") == 1
+    expect broken.stdout.contains("Save 3 has too many states to finish: 216 after step 5")
+    expect run_command("check slots --sectors 64 --limit 1").stdout.contains("over 9 quintillion")
+  })
+}
+
+test "with no routine named, it checks them all and sums them up" with scenarios {
+  with_tool(() => {
+    result = run_command("check --sectors 2")
+    expect result.exit_code == 1
+    expect result.stdout.lines().count(line => line.starts_with("== ")) == Routine.all.size + 1
+    expect result.stdout.contains("== Summary\n")
+  })
+}
+
+test "each printed replay fails as told, and is fine without any one of its faults" with scenarios {
+  with_tool(() => {
+    printed = run_command("check --sectors 2").stdout
+    commands =
+      printed.lines().filter_map(line => line.trim().strip_prefix("Replay: crash-explorer "))
+    expect commands.size >= 10
+    for command in commands {
+      replayed = run_command(command)
+      told = replayed.stdout.lines().map(line => "     {line}\n").join("")
+      expect replayed.exit_code == 1
+      expect printed.contains("{told}     Replay: crash-explorer {command}\n")
+      for fault in command.words().filter(word => word.has(':')) {
+        expect run_command(command.replace(" {fault} ", " ")).exit_code == 0
+      }
     }
   })
 }

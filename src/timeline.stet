@@ -76,13 +76,16 @@ fn outcome_text(session: Session, crash: Crash) -> Text {
   match loaded {
     :nothing => "The game finds no save{promise}.\n"
     :save(number) => "The game loads save {number}{promise}.\n"
-    :jumble => jumble_text(session.game, session.load_bytes(image) else panic("it just loaded"))
+    :jumble => {
+      bytes = session.load_bytes(image) else panic("a jumble has bytes")
+      jumble_text(session.game, bytes, session.trace.steps[..crash.cut].last()?.save else 0)
+    }
   }
 }
 
-fn jumble_text(playthrough: Playthrough, bytes: [u8]) -> Text {
+fn jumble_text(playthrough: Playthrough, bytes: [u8], saves_begun: Size) -> Text {
   var sectors_by_source = Map<Size?, List<Int>>()
-  for sector, source in playthrough.sources(bytes) {
+  for sector, source in playthrough.sources(bytes, saves_begun) {
     sectors_by_source.get_or_insert(source, []).push(sector)
   }
 

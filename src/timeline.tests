@@ -48,3 +48,8 @@ test "a crash that does no harm says so" {
 test "a blank sector comes from no save" {
   expect told(:in_place, 2, [:lost(0)]).contains("- the hero and rooms 1-3 from no save at all\n")
 }
+
+// Room 1 is the same in saves 2 and 3.
+test "a part is never said to come from a save that hadn't begun" {
+  expect told(:in_place, 5, [:torn(4, 1)]).contains("- rooms 1-3 from save 2\n")
+}
