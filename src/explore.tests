@@ -48,12 +48,18 @@ fn explored(session: Session, limit: Int = no_limit) -> Findings {
 
 // Worked out by hand from what each routine does.
 table expected_harms(routine: Routine) -> List<Harm> {
-  :in_place            => [:corrupt]
-  :in_place_checked    => [:wiped]
-  :slots               => []
-  :slots_early_confirm => [:rolled_back, :wiped]
-  :slots_no_fallback   => [:wiped]
-  :slots_no_flush      => [:rolled_back, :wiped]
+  :in_place             => [:corrupt]
+  :in_place_checked     => [:wiped]
+  :slots                => []
+  :slots_early_confirm  => [:rolled_back, :wiped]
+  :slots_no_fallback    => [:wiped]
+  :slots_no_flush       => [:rolled_back, :wiped]
+  :mirror               => []
+  :mirror_no_barrier    => [:wiped]
+  :journal              => []
+  :journal_early_commit => [:corrupt]
+  :journal_early_clear  => [:corrupt]
+  :journal_lazy_clear   => [:corrupt]
 }
 
 test "the sound routines are safe, and the broken ones do the harm that's expected" {
@@ -87,4 +93,14 @@ test "a sound routine isn't called safe if states were left out" {
   session = Session.new(:slots, 2, 3)
   expect explored(session, 15).verdict() == :unfinished
   expect explored(session, 16).verdict() == :safe
+}
+
+test "a mirror with no barrier only fails if both copies tear" {
+  [failure] = explored(Session.new(:mirror_no_barrier, 2, 3)).failures else panic("one way")
+  expect failure.crash == Crash { cut: 6, faults: [:torn(4, 0), :torn(5, 4)] }
+}
+
+test "a journal that's cleared lazily only fails in the save after" {
+  expect explored(Session.new(:journal_lazy_clear, 1, 3)).verdict() == :safe
+  expect explored(Session.new(:journal_lazy_clear, 2, 3)).verdict() == :loses_progress
 }
