@@ -25,6 +25,7 @@ pub fn explore(trace: Trace, limit: Int, load: pure fn([Content]) -> Loaded) -> 
   confirmed_at = List.filled_by(trace.steps.size + 1, cut => trace.confirmed_save(cut))
   var failing = 0, examples = Map<Way, Failure>()
   var latest_cut = List.filled(Harm.all.size, -1)  // For each harm, where it was last seen.
+  var shrunk = Set<Shape>()
   coverage = states.each_state(trace, limit, (cut, edit overlay) => {
     confirmed = confirmed_at[cut]
     harm = load(overlay.image).harm(confirmed) else return
@@ -37,7 +38,12 @@ pub fn explore(trace: Trace, limit: Int, load: pure fn([Content]) -> Loaded) -> 
       return
     }
 
-    failure = shrink.shrink(Crash.explaining(trace, cut, overlay.image), trace, load)
+    crash = Crash.explaining(trace, cut, overlay.image)
+    if not shrunk.add(Shape { cut, harm, steps: crash.faults.map(fault => fault.step()) }) {
+      return
+    }
+
+    failure = shrink.shrink(crash, trace, load)
     edit example = examples.get_or_insert(way_of(failure, trace), failure)
     if rank(failure, trace) < rank(example, trace) { example = failure }
   })
@@ -49,6 +55,10 @@ pub fn explore(trace: Trace, limit: Int, load: pure fn([Content]) -> Loaded) -> 
       .sorted_by(failure => (failure.crash.faults.size, failure.crash.cut)),
   }
 }
+
+// A failing state, apart from which sectors of its writes are missing. If two long writes have to
+// tear together, there's a state for each pair of sectors, and it's enough to shrink one of them.
+data Shape { cut: Size, harm: Harm, steps: List<Size> }
 
 // The best example has the fewest faults, and then a confirmed save at stake. Lower is better.
 fn rank(failure: Failure, trace: Trace) -> (Int, Bool) {

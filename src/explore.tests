@@ -104,3 +104,16 @@ test "a journal that's cleared lazily only fails in the save after" {
   expect explored(Session.new(:journal_lazy_clear, 1, 3)).verdict() == :safe
   expect explored(Session.new(:journal_lazy_clear, 2, 3)).verdict() == :loses_progress
 }
+
+test "for these routines, shrinking every failing state finds no other way" {
+  session = Session.new(each(Routine.all), 3, each(2, 3))
+  trace = session.trace
+  var ways = Set<Way>()
+  _ = states.each_state(trace, no_limit, (cut, edit overlay) => {
+    if session.load(overlay.image).harm(trace.confirmed_save(cut)) is none { return }
+    crash = Crash.explaining(trace, cut, overlay.image)
+    ways.add(way_of(shrink.shrink(crash, trace, image => session.load(image)), trace))
+  })
+
+  expect Set.of(explored(session).failures.map(failure => way_of(failure, trace))) == ways
+}
