@@ -1,6 +1,6 @@
 // One particular power cut, and the disk that it leaves.
 import ./disk { Content, Image }
-import ./trace { Trace, Write }
+import ./trace { Step, Trace }
 
 // What can happen to a pending write, which is named by its step.
 pub type Fault =
@@ -20,6 +20,10 @@ pub data Crash { cut: Size, faults: List<Fault> = [] }
 
 pub fn Crash.without_fault(self, at: Int) -> Crash {
   require 0 <= at < @faults.size
+  claim result.cut == @cut and result.faults.size == @faults.size - 1
+  claim every i in 0..result.faults.size {
+    result.faults[i] == @faults[if i < at { i } else { i + 1 }]
+  }
 
   Crash { cut: @cut, faults: @faults[..at] + @faults[at + 1..] }
 }
@@ -35,6 +39,11 @@ pub table Impossible | message: Str {
 
 pub fn Fault.why_impossible(self, trace: Trace, cut: Size) -> Impossible? {
   require cut <= trace.steps.size
+
+  // A fault is only allowed on a write that no completed flush has followed.
+  claim if result is none {
+    @step() < cut and every later in @step()..cut { trace.steps[later].action is not :flush }
+  }
 
   step = @step()
   if step >= cut { return :after_cut }
@@ -59,6 +68,13 @@ pub fn Crash.is_possible(self, trace: Trace) -> Bool {
 pub fn Crash.replay(self, trace: Trace) -> Image {
   require @is_possible(trace)
 
+  // No flush is undone: each sector has what was flushed, or what a pending write put there.
+  claim result.size == trace.sector_count
+  claim every sector, content in result {
+    content == trace.image_after(trace.flushed_steps(@cut))[sector]
+      or is_written_by(trace.steps, trace.flushed_steps(@cut), @cut, sector, content)
+  }
+
   flushed = trace.flushed_steps(@cut)
   var image = trace.image_after(flushed)
   for step in @landing_order(flushed) {
@@ -73,8 +89,19 @@ pub fn Crash.replay(self, trace: Trace) -> Image {
   image
 }
 
+spec fn is_written_by(steps: [Step], from: Int, to: Int, sector: Int, content: Content) -> Bool {
+  any at in from..to {
+    steps.get(at) is some(step)
+      and step.action is :write(write)
+      and write.contents.get(sector - write.first) == content
+  }
+}
+
 // Returns the pending steps, in the order that the disk gets to them.
 fn Crash.landing_order(self, flushed: Size) -> List<Size> {
+  require every fault in @faults { flushed <= fault.step() < @cut }
+  claim every step in result { flushed <= step < @cut }
+
   var order = List<Size>()
   for turn in flushed..@cut {
     if not @faults.any(fault => fault is :late(held, _) and held == turn) { order.push(turn) }

@@ -16,9 +16,16 @@ pub fn harm_of(crash: Crash, trace: Trace, load: pure fn([Content]) -> Loaded) -
 // It terminates because each change leaves fewer faults, or else fewer tears, or else fewer lost
 // writes, or else an earlier cut.
 pub fn shrink(start: Crash, trace: Trace, load: pure fn([Content]) -> Loaded) -> Failure {
+  claim harm_of(result.crash, trace, load) == result.harm
+  claim every at in 0..result.crash.faults.size {
+    harm_of(result.crash.without_fault(at), trace, load) is none
+  }
+
   harm = harm_of(start, trace, load) else panic("a crash that's shrunk has to lose progress")
   var failure = Failure { crash: start, harm }
   loop {
+    invariant harm_of(failure.crash, trace, load) == failure.harm
+
     // Whole writes come first. Putting back one sector of a write that vanished would turn the
     // failure into a tear, which may do a different harm.
     failure = same_harm(failure, with_whole_write_lost(failure.crash), trace, load)
@@ -31,6 +38,11 @@ pub fn shrink(start: Crash, trace: Trace, load: pure fn([Content]) -> Loaded) ->
 
 // Any harm counts here, so that no fault is kept just because it changes how the game is broken.
 fn with_fewer_faults(crash: Crash, trace: Trace, load: pure fn([Content]) -> Loaded) -> Failure? {
+  claim if result is some(found) { harm_of(found.crash, trace, load) == found.harm }
+  claim if result is none {
+    every at in 0..crash.faults.size { harm_of(crash.without_fault(at), trace, load) is none }
+  }
+
   for at in 0..crash.faults.size {
     smaller = crash.without_fault(at)
     if harm_of(smaller, trace, load) is some(harm) { return Failure { crash: smaller, harm } }
@@ -46,6 +58,8 @@ fn same_harm(
   trace: Trace,
   load: pure fn([Content]) -> Loaded,
 ) -> Failure? {
+  claim if result is some(found) { harm_of(found.crash, trace, load) == found.harm }
+
   for crash in candidates {
     if harm_of(crash, trace, load) == failure.harm { return Failure { crash, harm: failure.harm } }
   }

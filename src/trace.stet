@@ -46,6 +46,8 @@ fn Trace.record(edit self, take action: Action) {
 // the cut are pending.
 pub fn Trace.flushed_steps(self, cut: Int) -> Int {
   require 0 <= cut <= @steps.size
+  claim 0 <= result <= cut and (result == 0 or @steps[result - 1].action is :flush)
+  claim every at in result..cut { @steps[at].action is not :flush }
 
   last_flush = @steps[..cut].find_last_where(step => step.action is :flush) else return 0
   last_flush + 1
@@ -61,6 +63,7 @@ pub fn Trace.confirmed_save(self, cut: Int) -> Size {
 // Returns the disk that results if each write before the cut lands, whole and in order.
 pub fn Trace.image_after(self, cut: Int) -> Image {
   require 0 <= cut <= @steps.size
+  claim result.size == @sector_count
 
   var image = List.filled(@sector_count, disk.blank)
   for step in @steps[..cut] {
