@@ -12,3 +12,13 @@
 4. Take away any one of a reported failure's faults, and the game loads properly.
 5. A routine is never called safe unless every disk was tried and none lost progress. If a save has too many states to finish, the report says so.
 6. A few hundred thousand small disks are checked in seconds.
+
+## Other rules that a user would notice
+- The disk starts blank, so the very first save is explored too. Finding no save is fine until one has been confirmed.
+- Loading a save that was written but not yet confirmed is fine.
+- The power is cut once. Loaders only read, so there's no crash during recovery, and no save after it.
+- A disk is skipped as a duplicate only if it has been tried since the last confirmation, at a cut that was finished. After a confirmation it's tried again, as more is then expected of it.
+- Duplicates count toward a cut's `--limit`.
+- Two failures are the same "way" if they do the same harm, with the same kinds of fault on the same kinds of write, and the cut follows the same kind of step. The example that's shown has the fewest faults, and then a confirmed save at stake.
+- While the harm stays the same, a timeline prefers a vanished write to a torn one, an earlier cut to a later one, and a reordering to a vanished write. So a tear isn't listed as a way of its own where the cut alone does the same harm.
+- The spec only says that disks are small. The ranges of `--saves` and `--sectors` are our choice, and anything outside them is refused.
