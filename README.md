@@ -54,7 +54,7 @@ To try a routine of your own, write its `save` and `load` in src/routines/, and 
 - A load only counts as harmless if it's, byte for byte, a save no older than the confirmed one, or if it finds nothing and nothing was confirmed.
 - A routine's verdict is "safe" only if no failing disk and no unfinished cut was counted, and the exit code for a set of verdicts is 0 only if all are safe.
 
-These rest on helpers that are only tested: working out the disk as of a flush, finding the last confirmed save, and what each fault does to a write.
+These rest on helpers that are only tested: working out the disk as of a flush, finding the last confirmed save, what each fault does to a write, and passing each result on to the report.
 
 ## What's only tested
 - The search reaches exactly the states that brute force does, undoes no flush, and lists just the cuts that are over the limit. Brute force tries every order and every tear, on generated traces and on every trace of four steps from a small set.

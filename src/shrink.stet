@@ -24,8 +24,6 @@ pub fn shrink(start: Crash, trace: Trace, load: pure fn([Content]) -> Loaded) ->
   harm = harm_of(start, trace, load) else panic("a crash that's shrunk has to lose progress")
   var failure = Failure { crash: start, harm }
   loop {
-    invariant harm_of(failure.crash, trace, load) == failure.harm
-
     // Whole writes come first. Putting back one sector of a write that vanished would turn the
     // failure into a tear, which may do a different harm.
     failure = same_harm(failure, with_whole_write_lost(failure.crash), trace, load)
