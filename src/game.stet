@@ -96,6 +96,10 @@ pub fn Loaded.harm(self, confirmed: Size) -> Harm? {
     :jumble => false
   }
 
+  claim if result is some(harm) {
+    (harm == :corrupt) == (self is :jumble) and (harm == :wiped) == (self is :nothing)
+  }
+
   match self {
     :jumble => :corrupt
     :save(number) if number < confirmed => :rolled_back

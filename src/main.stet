@@ -63,6 +63,10 @@ fn check(routines: [Routine], options: Options, limit: Limit) -> Answer {
 fn exit_code_for(verdicts: [Verdict]) -> u8 {
   claim (result == 0) == every verdict in verdicts { verdict == :safe }
 
+  // Lost progress outranks an unfinished save. The codes are spelled out, as scripts rely on them.
+  claim (result == 1) == any verdict in verdicts { verdict == :loses_progress }
+  claim result == 0 or result == 1 or result == 3
+
   if verdicts.has(:loses_progress) { return lost_progress_code }
   if verdicts.has(:unfinished) { unfinished_code } else { 0 }
 }

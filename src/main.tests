@@ -111,6 +111,23 @@ test "a save with too many states is named, and the routine isn't called safe" w
   })
 }
 
+test "lost progress in one routine outranks an unfinished save in another" with scenarios {
+  with_tool(() => {
+    (safe, unfinished, broken) = ("slots", "mirror-no-barrier", "in-place")
+    for (names, exit_code) in [
+      ([safe, safe], 0),
+      ([safe, unfinished], 3),
+      ([unfinished, safe], 3),
+      ([unfinished, broken], 1),
+      ([broken, unfinished], 1),
+      ([safe, broken], 1),
+    ] {
+      result = run_command("check {names.join(" ")} --saves 1 --sectors 2 --limit 8")
+      expect Int(result.exit_code) == exit_code
+    }
+  })
+}
+
 test "with no routine named, it checks them all and sums them up" with scenarios {
   with_tool(() => {
     result = run_command("check --sectors 2")
