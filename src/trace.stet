@@ -20,6 +20,15 @@ pub type Trace {
   pub readonly steps: List<Step> = [],
   current_save: Size = 0,
 }
+  // Every write fits on the disk.
+  claim every step in @steps {
+    if step.action is :write(write) { write.first + write.contents.size <= @sector_count }
+  }
+  // Saves only count up.
+  claim every step in @steps { step.save <= @current_save }
+  claim every later in 0..@steps.size {
+    every earlier in 0..later { @steps[earlier].save <= @steps[later].save }
+  }
 
 pub fn Trace.new(sector_count: Size) -> Trace { Trace { sector_count, pool: Pool.new() } }
 
@@ -39,6 +48,8 @@ pub fn Trace.flush(edit self) { @record(:flush) }
 pub fn Trace.confirm(edit self) { @record(:confirm) }
 
 fn Trace.record(edit self, take action: Action) {
+  proved require if action is :write(write) { write.first + write.contents.size <= @sector_count }
+
   @steps.push(Step { save: @current_save, action })
 }
 
@@ -57,6 +68,14 @@ pub fn Trace.flushed_steps(self, cut: Int) -> Int {
 pub fn Trace.confirmed_save(self, cut: Int) -> Size {
   require 0 <= cut <= @steps.size
 
+  // No confirmation is forgotten, and none is made up.
+  claim every at in 0..cut {
+    if @steps[at].action is :confirm { @steps[at].save <= result }
+  }
+
+  claim result == 0
+    or any at in 0..cut { @steps[at].action is :confirm and @steps[at].save == result }
+
   @steps[..cut].last_where(step => step.action is :confirm)?.save else 0
 }
 
@@ -64,13 +83,35 @@ pub fn Trace.confirmed_save(self, cut: Int) -> Size {
 pub fn Trace.image_after(self, cut: Int) -> Image {
   require 0 <= cut <= @steps.size
   claim result.size == @sector_count
+  claim every sector, content in result { content == @last_written(cut, sector) }
 
   var image = List.filled(@sector_count, disk.blank)
-  for step in @steps[..cut] {
+  for at, step in @steps[..cut] {
+    invariant image.size == @sector_count
+    invariant every sector, content in image { content == @last_written(at, sector) }
+
     if step.action is :write(write) {
       image[write.first..write.first + write.contents.size].copy_from(write.contents)
     }
   }
 
   image
+}
+
+// What this step writes to the sector, if anything.
+pub spec fn Trace.written(self, step: Int, sector: Int) -> Content? {
+  if @steps.get(step) is some(found) and found.action is :write(write) {
+    write.contents.get(sector - write.first)
+  } else {
+    none
+  }
+}
+
+// What the last write to the sector before the cut put there.
+pub spec fn Trace.last_written(self, cut: Int, sector: Int) -> Content {
+  if cut <= 0 {
+    disk.blank
+  } else {
+    @written(cut - 1, sector) else @last_written(cut - 1, sector)
+  }
 }
