@@ -17,7 +17,11 @@ pub const blank: Content = 0
 // What each of a disk's sectors holds.
 pub type Image = List<Content>
 
-pub type Pool { sectors: List<Sector>, positions: Map<Sector, Content> }
+pub type Pool { pub readonly sectors: List<Sector>, positions: Map<Sector, Content> }
+  claim @sectors.size > 0 and every byte in @sectors[blank] { byte == 0 }
+  // Each content is found by its bytes, so no two have the same.
+  claim every content, sector in @sectors { @positions.get(sector) is some(at) and at == content }
+  claim every sector, content in @positions { @sectors.get(content) == sector }
 
 pub fn Pool.new() -> Pool {
   zeros = [u8(0); sector_size]
@@ -27,6 +31,8 @@ pub fn Pool.new() -> Pool {
 // Returns the same content whenever it's given the same bytes.
 pub fn Pool.add(edit self, bytes: [u8]) -> Content {
   require bytes.size == sector_size
+  claim result < @sectors.size and @sectors[result] == bytes
+  claim (old @sectors).is_prefix_of(@sectors)
 
   var sector = [u8(0); sector_size]
   sector[..].copy_from(bytes)
@@ -35,6 +41,13 @@ pub fn Pool.add(edit self, bytes: [u8]) -> Content {
   @sectors.push(sector)
   @positions[sector] = content
   content
+}
+
+// Says whether the bytes begin with these contents, one sector after another.
+pub spec fn Pool.spells(self, contents: [Content], bytes: [u8]) -> Bool {
+  contents.size * sector_size <= bytes.size and every at, content in contents {
+    content < @sectors.size and @sectors[content] == bytes[at * sector_size..(at + 1) * sector_size]
+  }
 }
 
 pub type Disk { sectors: [Sector], image: [Content] }

@@ -20,11 +20,15 @@ const max_loot = 15  // Even after the last save, no chest is empty.
 
 // The bytes of each save in one session of play. Save 1 is `saves[0]`.
 pub type Playthrough { pub readonly saves: List<List<u8>> }
+  claim every at, save in @saves { save.le32(number_at) is some(number) and number == at + 1 }
 
 pub fn Playthrough.new(save_count: SaveCount, sector_count: SectorCount) -> Playthrough {
   var world = List.filled(sector_count * sector_size, u8(0)), saves = List<List<u8>>()
   for room in 1..sector_count { set_sector(edit world, room, 1, chest_gold) }
   for number in 1..=save_count {
+    invariant saves.size == number - 1
+    invariant every at, save in saves { save.le32(number_at) is some(stored) and stored == at + 1 }
+
     var purse = gold_in(world, 0)
     for room in 1..sector_count {
       // Some rooms are left alone, so that a save rewrites sectors that haven't changed.
@@ -42,6 +46,8 @@ pub fn Playthrough.new(save_count: SaveCount, sector_count: SectorCount) -> Play
 }
 
 fn set_sector(edit world: [u8], sector: Int, number: Int, gold: Int) {
+  claim if sector == 0 { world.le32(number_at) is some(stored) and stored == number }
+
   start = sector * sector_size
   world.store_le32(start + number_at, u32(number))
   world.store_le32(start + gold_at, u32(gold))
@@ -63,6 +69,11 @@ pub type Loaded = nothing | save(Size) | jumble
 pub fn Playthrough.identify(self, bytes: [u8]) -> Loaded {
   claim result is not :nothing
   claim if result is :save(number) { 1 <= number <= @saves.size and @saves[number - 1] == bytes }
+
+  // A real save is never called corrupt.
+  claim if result is :jumble {
+    every save in @saves { save != bytes }
+  }
 
   // The hero changes in every save, so its number says which save these bytes could be.
   number: Int = bytes.le32(number_at) else return :jumble

@@ -28,6 +28,12 @@ pub fn Session.load_bytes(self, image: [Content]) -> List<u8>? {
 }
 
 pub fn Session.load(self, image: [Content]) -> Loaded {
+  claim match result {
+    :nothing => @load_bytes(image) is none
+    :save(number) => @load_bytes(image) is some(bytes) and @game.saves.get(number - 1) == bytes
+    :jumble => @load_bytes(image) is some(bytes) and not @game.saves.has(bytes)
+  }
+
   bytes = @load_bytes(image) else return :nothing
   @game.identify(bytes)
 }

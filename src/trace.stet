@@ -38,8 +38,22 @@ pub fn Trace.write(edit self, label: Str, first: Size, bytes: [u8]) {
   require bytes.size > 0, bytes.size % sector_size == 0
   require first + bytes.size / sector_size <= @sector_count
 
+  // What's recorded is these bytes, in this place, and the earlier steps keep theirs.
+  claim @steps.size == old @steps.size + 1 and (old @steps).is_prefix_of(@steps)
+  claim (old @pool.sectors).is_prefix_of(@pool.sectors)
+  claim @steps[@steps.size - 1].action is :write(write)
+    and write.first == first
+    and write.contents.size * sector_size == bytes.size
+    and @pool.spells(write.contents, bytes)
+
   var contents = List<Content>()
-  for sector in bytes.chunks(sector_size) { contents.push(@pool.add(sector)) }
+  for sector in bytes.chunks(sector_size) {
+    invariant (old @pool.sectors).is_prefix_of(@pool.sectors)
+    invariant @pool.spells(contents, bytes)
+
+    contents.push(@pool.add(sector))
+  }
+
   @record(:write(Write { label, first, contents }))
 }
 
