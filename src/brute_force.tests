@@ -18,17 +18,37 @@ pub type Letters = List<Letter> where 1 <= it.size <= sector_count
 pub type Move = write(Place, Letters) | flush | confirm
 pub type Moves = List<Move> where it.size <= 8
 
-fn placed(place: Place, letters: Letters) -> (Int, Text) {
-  (min(place, sector_count - letters.size), letters.map(letter => letter.text).join(""))
+// A step of any trace, with a letter for each sector that it writes.
+pub type Event = write(first: Int, letters: Text) | flush | confirm
+
+pub fn events_of(moves: [Move]) -> List<Event> {
+  moves.map(move => match move {
+    :write(place, letters) => Event.write(
+      min(place, sector_count - letters.size),
+      letters.map(letter => letter.text).join(""),
+    )
+    :flush => :flush
+    :confirm => :confirm
+  })
 }
 
-// Returns the moves in the form that `sketch` reads.
-pub fn script(moves: [Move]) -> Text {
-  words = moves.map(move => match move {
-    :write(place, letters) => {
-      (first, text) = placed(place, letters)
-      "{first}={text}"
-    }
+// The same kind of trace on a larger disk, where each write is moved along by up to three sectors.
+pub const wide_sector_count = sector_count + 3
+
+pub type Shift = Int where 0 <= it <= wide_sector_count - sector_count
+pub type WideMoves = List<(Move, Shift)> where it.size <= 5
+
+pub fn wide_events_of(moves: WideMoves) -> List<Event> {
+  moves.map(((move, shift)) => match events_of([move])[0] {
+    :write(first, letters) => Event.write(first + shift, letters)
+    other => other
+  })
+}
+
+// Returns the events in the form that `sketch` reads.
+pub fn script_of(events: [Event]) -> Text {
+  words = events.map(event => match event {
+    :write(first, letters) => "{first}={letters}"
     :flush => "flush"
     :confirm => "confirm"
   })
@@ -36,12 +56,14 @@ pub fn script(moves: [Move]) -> Text {
   words.join(" ")
 }
 
-// Returns the disk as of the last flush in the moves, and the writes since then.
-pub fn flushed_and_pending(moves: [Move]) -> (List<u8>, List<(Int, Text)>) {
-  var disk = List.filled(sector_count, u8('.')), pending = List<(Int, Text)>()
-  for move in moves {
-    match move {
-      :write(place, letters) => pending.push(placed(place, letters))
+pub fn script(moves: [Move]) -> Text { script_of(events_of(moves)) }
+
+// Returns the disk as of the last flush in the events, and the writes since then.
+pub fn flushed_and_pending(disk_size: Int, events: [Event]) -> (List<u8>, List<(Int, Text)>) {
+  var disk = List.filled(disk_size, u8('.')), pending = List<(Int, Text)>()
+  for event in events {
+    match event {
+      :write(first, letters) => pending.push((first, letters))
       :confirm => {}
       :flush => {
         for (first, text) in pending { disk[first..first + text.size].copy_from(text) }
@@ -53,12 +75,25 @@ pub fn flushed_and_pending(moves: [Move]) -> (List<u8>, List<(Int, Text)>) {
   (disk, pending)
 }
 
-// Returns every disk that a power cut right after the moves could leave.
-pub fn brute_force(moves: [Move]) -> Set<Text> {
-  (disk, pending) = flushed_and_pending(moves)
+// Returns every disk that a power cut right after the events could leave.
+pub fn brute_force(disk_size: Int, events: [Event]) -> Set<Text> {
+  (disk, pending) = flushed_and_pending(disk_size, events)
   var tried = Set<(List<u8>, Int)>()
   land_any(disk, pending, 0, edit tried)
   Set.of(tried.map(((bytes, _)) => bytes.utf8_lossy()))
+}
+
+// Returns each cut and disk that a search has to try, and how many it may skip as duplicates.
+pub fn disks_to_try(disk_size: Int, events: [Event]) -> (List<(Int, Text)>, Int) {
+  var disks = List<(Int, Text)>(), known = Set<Text>(), duplicates = 0
+  for cut in 0..=events.size {
+    if events[..cut].last() == :confirm { known = Set() }
+    for state in brute_force(disk_size, events[..cut]) {
+      if known.add(state) { disks.push((cut, state)) } else { duplicates += 1 }
+    }
+  }
+
+  (disks, duplicates)
 }
 
 // The power may fail now. Or else any write that isn't in the bit set `done` goes next, and any

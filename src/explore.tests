@@ -1,7 +1,7 @@
-import ./brute_force { Moves, script, sector_count }
+import ./brute_force { Moves, disks_to_try, script, sector_count }
 import ./routines/catalog { Routine }
 import ./session { Session }
-import ./sketches { arbitrary_loader, sketch }
+import ./sketches { arbitrary_loader, from_lettered, lettered_events, sketch }
 
 const no_limit = 1_000_000
 
@@ -68,6 +68,20 @@ test "the sound routines are safe, and the broken ones do the harm that's expect
   harms = Harm.all.filter(harm => findings.failures.any(failure => failure.harm == harm))
   expect harms == expected_harms(routine)
   expect findings.verdict() == if harms.is_empty() { Verdict.safe } else { Verdict.loses_progress }
+}
+
+test "each routine fails on as many disks as it does under brute force" {
+  session = Session.new(each(Routine.all), 3, 2)
+  events = lettered_events(session.trace)
+  (disks, _) = disks_to_try(session.trace.sector_count, events)
+  failing = disks.count(((cut, letters)) => {
+    // Every routine confirms each save once, and in order.
+    confirmed = events[..cut].count(event => event == :confirm)
+    bytes = session.load_bytes(from_lettered(letters)) else return confirmed > 0
+    not session.game.saves[max(confirmed - 1, 0)..].has(bytes)
+  })
+
+  expect explored(session).failing == failing
 }
 
 test "each routine's failures replay, and need each of their faults" {

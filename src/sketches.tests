@@ -1,5 +1,6 @@
 // Small traces for tests, in which each sector is filled with one letter.
 import splitmix
+import ./brute_force { Event }
 import ./disk { Content, sector_size }
 import ./game { Loaded }
 import ./trace { Trace }
@@ -39,6 +40,28 @@ pub fn spelled(trace: Trace, image: [Content]) -> Text {
   }
 
   letters
+}
+
+// A routine's sectors aren't filled with a letter, so these give each content a letter of its own.
+pub fn lettered(contents: [Content]) -> Text {
+  var letters = ""
+  for content in contents {
+    letters.push_char(if content == disk.blank { '.' } else { Char(u8(content + '@')) })
+  }
+
+  letters
+}
+
+pub fn from_lettered(letters: Str) -> List<Content> {
+  letters.bytes.map(letter => if letter == '.' { disk.blank } else { Content(letter - '@') })
+}
+
+pub fn lettered_events(trace: Trace) -> List<Event> {
+  trace.steps.map(step => match step.action {
+    :write(write) => Event.write(write.first, lettered(write.contents))
+    :flush => :flush
+    :confirm => :confirm
+  })
 }
 
 // A loader with no pattern to it, which is fine on about half of all disks.

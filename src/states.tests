@@ -1,6 +1,11 @@
-import ./brute_force { Move, Moves, brute_force, flushed_and_pending, script, sector_count }
+import ./brute_force {
+  Event, Move, Moves, WideMoves, brute_force, disks_to_try, events_of, flushed_and_pending, script,
+  script_of, sector_count, wide_events_of, wide_sector_count,
+}
 import ./crash { Crash }
-import ./sketches { sketch, spelled }
+import ./routines/catalog { Routine }
+import ./session { Session }
+import ./sketches { lettered, lettered_events, sketch, spelled }
 
 const no_limit = 1_000_000
 
@@ -14,16 +19,9 @@ fn visits(trace: Trace, limit: Int = no_limit) -> (List<(Int, Text)>, Coverage) 
   (seen, coverage)
 }
 
-fn expect_same_as_brute_force(moves: [Move]) {
-  var expected = List<(Int, Text)>(), known = Set<Text>(), duplicates = 0
-  for cut in 0..=moves.size {
-    if moves[..cut].last() == :confirm { known = Set() }
-    for state in brute_force(moves[..cut]) {
-      if known.add(state) { expected.push((cut, state)) } else { duplicates += 1 }
-    }
-  }
-
-  (seen, coverage) = visits(sketch(sector_count, script(moves)))
+fn expect_same_as_brute_force(disk_size: Size, events: [Event]) {
+  (expected, duplicates) = disks_to_try(disk_size, events)
+  (seen, coverage) = visits(sketch(disk_size, script_of(events)))
   expect seen.sorted() == expected.sorted()
   expect coverage == Coverage { visited: expected.size, duplicates }
 }
@@ -31,7 +29,24 @@ fn expect_same_as_brute_force(moves: [Move]) {
 test "it reaches exactly the states that brute force does, once for each confirmation" (
   moves: Moves,
 ) {
-  expect_same_as_brute_force(moves)
+  expect_same_as_brute_force(sector_count, events_of(moves))
+}
+
+test "it does on a wider disk too" (moves: WideMoves) {
+  expect_same_as_brute_force(wide_sector_count, wide_events_of(moves))
+}
+
+test "and on each routine's own trace" {
+  (saves, sectors) = each((4, 2), (3, 3))
+  trace = Session.new(each(Routine.all), saves, sectors).trace
+  var seen = List<(Int, Text)>()
+  coverage = each_state(trace, no_limit, (cut, edit overlay) => {
+    seen.push((cut, lettered(overlay.image)))
+  })
+
+  (expected, duplicates) = disks_to_try(trace.sector_count, lettered_events(trace))
+  expect seen.sorted() == expected.sorted()
+  expect coverage == Coverage { visited: expected.size, duplicates }
 }
 
 test "it agrees with brute force on every trace of four steps from a small set" {
@@ -45,16 +60,15 @@ test "it agrees with brute force on every trace of four steps from a small set" 
   ]
 
   for code in 0..choices.size.pow(4) {
-    expect_same_as_brute_force(
-      List.filled_by(4, at => choices[code / choices.size.pow(at) % choices.size])
-    )
+    moves = List.filled_by(4, at => choices[code / choices.size.pow(at) % choices.size])
+    expect_same_as_brute_force(sector_count, events_of(moves))
   }
 }
 
 test "no state undoes a completed flush" (moves: Moves) {
   (seen, _) = visits(sketch(sector_count, script(moves)))
   for (cut, state) in seen {
-    (flushed, pending) = flushed_and_pending(moves[..cut])
+    (flushed, pending) = flushed_and_pending(sector_count, events_of(moves[..cut]))
     for sector, letter in state.bytes {
       expect letter == flushed[sector]
         or pending.any(((first, text)) => text.get(sector - first) == letter)
@@ -82,7 +96,7 @@ test "a cut is unfinished exactly when it has more states than the limit" (
   limit = Int(small) % 20 + 1
   (seen, coverage) = visits(sketch(sector_count, script(moves)), limit)
   for cut in 0..=moves.size {
-    states = brute_force(moves[..cut])
+    states = brute_force(sector_count, events_of(moves[..cut]))
     is_listed = coverage.unfinished.has(Unfinished { cut, state_count: states.size })
     expect is_listed == (states.size > limit)
     if is_listed { continue }
