@@ -97,20 +97,27 @@ spec fn is_written_by(steps: [Step], from: Int, to: Int, sector: Int, content: C
   }
 }
 
-// Returns the pending steps, in the order that the disk gets to them.
+// Returns the pending steps, in the order that the disk gets to them. A late write goes right after
+// the last of those that it waits for, even if that one is late too.
 fn Crash.landing_order(self, flushed: Size) -> List<Size> {
-  require every fault in @faults { flushed <= fault.step() < @cut }
   claim every step in result { flushed <= step < @cut }
 
   var order = List<Size>()
-  for turn in flushed..@cut {
-    if not @faults.any(fault => fault is :late(held, _) and held == turn) { order.push(turn) }
-    for fault in @faults {
-      if fault is :late(held, after) and after == turn { order.push(held) }
+  for step in reverse flushed..@cut {
+    awaited = if @is_late(step) {
+      order.find_last_where(later => @faults.has(:late(step, later)))
+    } else {
+      none
     }
+
+    order.insert(if awaited is some(at) { at + 1 } else { 0 }, step)
   }
 
   order
+}
+
+fn Crash.is_late(self, step: Size) -> Bool {
+  @faults.any(fault => fault is :late(held, _) and held == step)
 }
 
 // Returns a crash that leaves this disk, which has to be one that the cut can leave. Tears are

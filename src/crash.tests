@@ -1,3 +1,5 @@
+import ./brute_force { Event, Moves, brute_force, events_of, script, script_of, sector_count }
+import ./plain_disk { chosen_faults, plain_replay, possible_faults }
 import ./sketches { sketch, spelled }
 
 fn left_by(steps: Str, cut: Size, faults: [Fault]) -> Text {
@@ -22,6 +24,67 @@ test "a late write lands on top of those that overtook it" {
   expect left_by("0=aa 1=bb 0=c", 3, [:late(0, 1)]) == "cab"
   expect left_by("0=aa 1=bb 0=c", 3, [:late(0, 2)]) == "aab"
   expect left_by("0=aa 1=bb 0=c", 3, [:late(0, 2), :torn(0, 1)]) == "abb"
+}
+
+test "a write that waits for a late write lands after that one too" {
+  expect left_by("0=aaa 0=bb 0=c", 3, [:late(0, 1), :late(1, 2)]) == "aaa"
+}
+
+test "writes that wait for the same one stay in order, however the faults are listed" {
+  expect left_by("0=aaa 0=bb 0=c", 3, [:late(0, 2), :late(1, 2)]) == "bba"
+  expect left_by("0=aaa 0=bb 0=c", 3, [:late(1, 2), :late(0, 2)]) == "bba"
+}
+
+test "a replay with several faults agrees with a plain disk" (moves: Moves, choices: List<u8>) {
+  trace = sketch(sector_count, script(moves))
+  for cut in 0..=moves.size {
+    events = events_of(moves[..cut])
+    faults = chosen_faults(events, choices)
+    for count in 0..=faults.size {
+      left = spelled(trace, Crash { cut, faults: faults[..count] }.replay(trace))
+      expect left == plain_replay(sector_count, events, faults[..count])
+    }
+  }
+}
+
+test "every set of faults on three writes agrees too, and they reach what brute force does" {
+  events: List<Event> = [
+    :write(0, "abc"),
+    :flush,
+    :write(0, "def"),
+    :write(0, "gh"),
+    :write(1, "ij"),
+  ]
+  trace = sketch(3, script_of(events))
+  all_faults = possible_faults(events)
+  var reached = Set<Text>()
+  for subset in 0..1 << all_faults.size {
+    var faults = List<Fault>()
+    for at, fault in all_faults {
+      if (subset >> at) & 1 == 1 { faults.push(fault) }
+    }
+
+    left = spelled(trace, Crash { cut: 5, faults }.replay(trace))
+    expect left == plain_replay(3, events, faults)
+    expect left == spelled(trace, Crash { cut: 5, faults: faults.reversed() }.replay(trace))
+    reached.add(left)
+  }
+
+  expect reached == brute_force(3, events)
+}
+
+test "a fault is accepted exactly if the plain disk allows it" (moves: Moves) {
+  trace = sketch(sector_count, script(moves))
+  for cut in 0..=moves.size {
+    allowed = possible_faults(events_of(moves[..cut]))
+    for step in 0..=moves.size {
+      for other in 0..=max(moves.size, sector_count) {
+        for fault in [Fault.lost(step), :torn(step, other), :late(step, other)] {
+          expect (fault.why_impossible(trace, cut) is none) == allowed.has(fault)
+        }
+      }
+    }
+  }
 }
 
 test "a fault that can't happen is refused, with the reason" {
