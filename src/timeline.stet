@@ -47,16 +47,20 @@ fn sectors_of(write: Write) -> Text {
 
 fn fate(trace: Trace, crash: Crash, step: Size) -> Text {
   if step < trace.flushed_steps(crash.cut) { return "flushed" }
-  if crash.faults.has(:lost(step)) { return "VANISHES" }
+  is_lost = crash.faults.has(:lost(step))
   var notes = List<Text>(), missing = List<Int>()
   for fault in crash.faults {
     if fault is :torn(torn, sector) and torn == step { missing.push(sector) }
+
+    // Even a write that vanishes holds up those that wait for it.
     if fault is :late(held, after) and held == step {
-      notes.push("LANDS LATE, after step {after + 1}")
+      notes.push("{if is_lost { "WAITS until" } else { "LANDS LATE," }} after step {after + 1}")
     }
   }
 
-  if not missing.is_empty() {
+  if is_lost {
+    notes.push("VANISHES")
+  } else if not missing.is_empty() {
     notes.push("TEARS, losing {numbered("sector", missing.sorted())}")
   }
 
