@@ -1,6 +1,6 @@
 // One particular power cut, and the disk that it leaves.
 import ./disk { Content, Image }
-import ./trace { Step, Trace }
+import ./trace { Trace }
 
 // What can happen to a pending write, which is named by its step.
 pub type Fault =
@@ -68,19 +68,40 @@ pub fn Crash.is_possible(self, trace: Trace) -> Bool {
 pub fn Crash.replay(self, trace: Trace) -> Image {
   require @is_possible(trace)
 
-  // No flush is undone: each sector has what was flushed, or what a pending write put there.
-  claim result.size == trace.sector_count
+  // No flush is undone.
+  claim trace.can_leave(@cut, result)
+
+  // A sector holds the last write to reach it, or what was flushed if none does.
   claim every sector, content in result {
-    content == trace.image_after(trace.flushed_steps(@cut))[sector]
-      or is_written_by(trace.steps, trace.flushed_steps(@cut), @cut, sector, content)
+    if any step in 0..@cut { @reaches(trace, step, sector) } {
+      any last in 0..@cut {
+        @reaches_last(trace, last, sector) and trace.written(last, sector) == content
+      }
+    } else {
+      content == trace.last_written(trace.flushed_steps(@cut), sector)
+    }
   }
 
   flushed = trace.flushed_steps(@cut)
+  order = @landing_order(flushed)
   var image = trace.image_after(flushed)
-  for step in @landing_order(flushed) {
+  for turn, step in order {
+    invariant image.size == trace.sector_count
+    invariant every sector, content in image { content == @held_after(trace, order, turn, sector) }
+
     :write(write) = trace.steps[step].action else continue
     if @faults.has(:lost(step)) { continue }
     for offset, content in write.contents {
+      invariant image.size == trace.sector_count
+      invariant every sector, held in image {
+        held == @held_after(
+          trace,
+          order,
+          if sector < write.first + offset { turn + 1 } else { turn },
+          sector,
+        )
+      }
+
       sector = write.first + offset
       if not @faults.has(:torn(step, sector)) { image[sector] = content }
     }
@@ -89,21 +110,63 @@ pub fn Crash.replay(self, trace: Trace) -> Image {
   image
 }
 
-spec fn is_written_by(steps: [Step], from: Int, to: Int, sector: Int, content: Content) -> Bool {
-  any at in from..to {
-    steps.get(at) is some(step)
-      and step.action is :write(write)
-      and write.contents.get(sector - write.first) == content
+// Says whether this step is a pending write that puts something in the sector, despite the faults.
+spec fn Crash.reaches(self, trace: Trace, step: Size, sector: Size) -> Bool {
+  @cut <= trace.steps.size
+    and trace.flushed_steps(@cut) <= step < @cut
+    and trace.written(step, sector) is not none
+    and not @faults.has(:lost(step))
+    and not @faults.has(:torn(step, sector))
+}
+
+// A write lands after those that it waits for, and after the earlier ones that aren't late.
+spec fn Crash.lands_after(self, step: Size, other: Size) -> Bool {
+  if step > other { not @is_late(other) } else { step < other and @faults.has(:late(step, other)) }
+}
+
+spec fn Crash.reaches_last(self, trace: Trace, last: Size, sector: Size) -> Bool {
+  @reaches(trace, last, sector) and every step in 0..@cut {
+    not (@reaches(trace, step, sector) and @lands_after(step, last))
   }
+}
+
+// What a sector holds once the first `turns` steps of the order have had their turn.
+spec fn Crash.held_after(self, trace: Trace, order: [Size], turns: Int, sector: Size) -> Content {
+  require @cut <= trace.steps.size, 0 <= turns <= order.size
+  claim (every turn in 0..turns { not @reaches(trace, order[turn], sector) }
+      and result == trace.last_written(trace.flushed_steps(@cut), sector))
+    or any last in 0..turns {
+      @reaches(trace, order[last], sector)
+        and trace.written(order[last], sector) == result
+        and every turn in last + 1..turns { not @reaches(trace, order[turn], sector) }
+    }
+
+  if turns == 0 { return trace.last_written(trace.flushed_steps(@cut), sector) }
+  step = order[turns - 1]
+  if @reaches(trace, step, sector) and trace.written(step, sector) is some(content) {
+    return content
+  }
+
+  @held_after(trace, order, turns - 1, sector)
 }
 
 // Returns the pending steps, in the order that the disk gets to them. A late write goes right after
 // the last of those that it waits for, even if that one is late too.
 fn Crash.landing_order(self, flushed: Size) -> List<Size> {
   claim every step in result { flushed <= step < @cut }
+  claim every step in flushed..@cut { result.has(step) }
+  claim every j in 0..result.size {
+    every i in 0..j { not @lands_after(result[i], result[j]) }
+  }
 
   var order = List<Size>()
   for step in reverse flushed..@cut {
+    invariant every later in order { step <= later < @cut }
+    invariant every later in step..@cut { order.has(later) }
+    invariant every j in 0..order.size {
+      every i in 0..j { not @lands_after(order[i], order[j]) }
+    }
+
     awaited = if @is_late(step) {
       order.find_last_where(later => @faults.has(:late(step, later)))
     } else {

@@ -129,3 +129,28 @@ pub spec fn Trace.last_written(self, cut: Int, sector: Int) -> Content {
     @written(cut - 1, sector) else @last_written(cut - 1, sector)
   }
 }
+
+// A sector may hold what it did at the last flush, or what any pending write puts there.
+pub spec fn Trace.can_hold(self, cut: Int, sector: Int, content: Content) -> Bool {
+  0 <= cut <= @steps.size
+    and (content == @last_written(@flushed_steps(cut), sector)
+      or any step in @flushed_steps(cut)..cut { @written(step, sector) == content })
+}
+
+// The disks that a power cut could leave. Replays and the search are both held to this.
+pub spec fn Trace.can_leave(self, cut: Int, image: [Content]) -> Bool {
+  0 <= cut <= @steps.size
+    and image.size == @sector_count
+    and every sector, content in image { @can_hold(cut, sector, content) }
+}
+
+// Once a flush has followed a write, its sectors hold that write or a later one.
+pub proof fn no_flush_is_undone(trace: Trace, cut: Int, image: [Content], write: Int, flush: Int) {
+  require trace.can_leave(cut, image)
+  require 0 <= write < flush < cut, trace.steps[flush].action is :flush
+  claim every sector, content in image {
+    if trace.written(write, sector) is not none {
+      any step in write..cut { trace.written(step, sector) == content }
+    }
+  }
+}
