@@ -1,4 +1,6 @@
 // One particular power cut, and the disk that it leaves.
+part proofs/crash
+
 import ./disk { Content, Image }
 import ./trace { Trace }
 
@@ -130,26 +132,6 @@ spec fn Crash.reaches_last(self, trace: Trace, last: Size, sector: Size) -> Bool
   }
 }
 
-// What a sector holds once the first `turns` steps of the order have had their turn.
-spec fn Crash.held_after(self, trace: Trace, order: [Size], turns: Int, sector: Size) -> Content {
-  require @cut <= trace.steps.size, 0 <= turns <= order.size
-  claim (every turn in 0..turns { not @reaches(trace, order[turn], sector) }
-      and result == trace.last_written(trace.flushed_steps(@cut), sector))
-    or any last in 0..turns {
-      @reaches(trace, order[last], sector)
-        and trace.written(order[last], sector) == result
-        and every turn in last + 1..turns { not @reaches(trace, order[turn], sector) }
-    }
-
-  if turns == 0 { return trace.last_written(trace.flushed_steps(@cut), sector) }
-  step = order[turns - 1]
-  if @reaches(trace, step, sector) and trace.written(step, sector) is some(content) {
-    return content
-  }
-
-  @held_after(trace, order, turns - 1, sector)
-}
-
 // Returns the pending steps, in the order that the disk gets to them. A late write goes right after
 // the last of those that it waits for, even if that one is late too.
 fn Crash.landing_order(self, flushed: Size) -> List<Size> {
@@ -188,11 +170,21 @@ fn Crash.is_late(self, step: Size) -> Bool {
 // older content.
 pub fn Crash.explaining(trace: Trace, cut: Size, image: [Content]) -> Crash {
   require cut <= trace.steps.size
+  claim result.cut == cut and result.is_possible(trace)
+  claim if trace.can_leave(cut, image) { result.replay(trace) == image } by {
+    tears_explain(result, trace, image)
+  }
 
   var faults = List<Fault>(), is_explained = List.filled(image.size, false)
   for step in reverse trace.flushed_steps(cut)..cut {
+    invariant marks_from(is_explained, trace, cut, image, step, 0)
+    invariant tears_from(faults, trace, cut, image, step, 0)
+
     :write(write) = trace.steps[step].action else continue
     for offset, content in reverse write.contents {
+      invariant marks_from(is_explained, trace, cut, image, step, write.first + offset)
+      invariant tears_from(faults, trace, cut, image, step, write.first + offset)
+
       sector = write.first + offset
       if content == image[sector] { is_explained[sector] = true }
       if not is_explained[sector] { faults.push(:torn(step, sector)) }
