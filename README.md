@@ -44,7 +44,7 @@ Each pending sector about doubles a cut's states. Past the limit, `check` tries 
 The exit code is 0 if no progress is lost, 1 if some is, 2 for a bad command line or a fault that can't happen, and 3 if no failure was found but a save is unfinished.
 
 ## How it works
-Pending writes can vanish, tear and land in any order, so each sector independently ends up with its flushed bytes or those of one pending write. src/states.stet walks those combinations by changing one entry at a time in a table over shared sector contents. A duplicate is recognized by asking whether an earlier cut could leave the same disk, so no state is stored or hashed, and memory doesn't grow with their number.
+Pending writes can vanish, tear and land in any order, so each sector independently ends up with its flushed bytes or those of one pending write. src/walk.stet goes through those combinations by changing one entry at a time in a table over shared sector contents. A duplicate is recognized by asking whether an earlier cut could leave the same disk, so no state is stored or hashed, and memory doesn't grow with their number.
 
 To try a routine of your own, write its `save` and `load` in src/routines/, and add it to catalog.stet there.
 

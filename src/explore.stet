@@ -3,7 +3,7 @@ import ./crash { Crash, Fault }
 import ./disk { Content }
 import ./game { Harm, Loaded }
 import ./shrink { Failure }
-import ./states { Coverage }
+import ./states { Coverage, Search }
 import ./trace { Step, Trace }
 
 // `failing` counts the states that lose progress. `failures` has one example of each way.
@@ -26,30 +26,32 @@ pub fn explore(trace: Trace, limit: Int, load: pure fn([Content]) -> Loaded) -> 
   var failing = 0, examples = Map<Way, Failure>()
   var latest_cut = List.filled(Harm.all.size, -1)  // For each harm, where it was last seen.
   var shrunk = Set<Shape>()
-  coverage = states.each_state(trace, limit, (cut, edit overlay) => {
+  var search = Search.new(trace, limit)
+  while search.next() {
+    cut = search.cut
     confirmed = confirmed_at[cut]
-    harm = load(overlay.image).harm(confirmed) else return
+    harm = load(search.image()).harm(confirmed) else continue
     failing += 1
 
     // Most failing states only add damage to a simpler one, which has had its own visit. Shrinking
     // those would be slow and find nothing new, unless they do a harm that this cut hasn't shown.
     is_new_harm = replace(edit latest_cut[Int(harm)], cut) != cut
-    if not is_new_harm and overlay.any_nearer(image => load(image).harm(confirmed) is not none) {
-      return
+    if not is_new_harm and search.any_nearer(image => load(image).harm(confirmed) is not none) {
+      continue
     }
 
-    crash = Crash.explaining(trace, cut, overlay.image)
+    crash = Crash.explaining(trace, cut, search.image())
     if not shrunk.add(Shape { cut, harm, steps: crash.faults.map(fault => fault.step()) }) {
-      return
+      continue
     }
 
     failure = shrink.shrink(crash, trace, load)
     edit example = examples.get_or_insert(way_of(failure, trace), failure)
     if rank(failure, trace) < rank(example, trace) { example = failure }
-  })
+  }
 
   Findings {
-    coverage,
+    coverage: search.coverage,
     failing,
     failures: examples.values()
       .sorted_by(failure => (failure.crash.faults.size, failure.crash.cut)),

@@ -1,7 +1,7 @@
 import ./brute_force { Moves, disks_to_try, script, sector_count }
 import ./routines/catalog { Routine }
 import ./session { Session }
-import ./sketches { arbitrary_loader, from_lettered, lettered_events, sketch }
+import ./sketches { arbitrary_loader, each_state, from_lettered, lettered_events, sketch }
 
 const no_limit = 1_000_000
 
@@ -11,8 +11,8 @@ test "whatever the loader, each failing state is counted, and something is repor
 ) {
   trace = sketch(sector_count, script(moves))
   var failing = 0
-  coverage = states.each_state(trace, no_limit, (cut, edit overlay) => {
-    loaded = arbitrary_loader(seed, overlay.image)
+  coverage = each_state(trace, no_limit, (cut, edit search) => {
+    loaded = arbitrary_loader(seed, search.image())
     failing += Int(loaded.harm(trace.confirmed_save(cut)) is not none)
   })
 
@@ -123,9 +123,9 @@ test "for these routines, shrinking every failing state finds no other way" {
   session = Session.new(each(Routine.all), 3, each(2, 3))
   trace = session.trace
   var ways = Set<Way>()
-  _ = states.each_state(trace, no_limit, (cut, edit overlay) => {
-    if session.load(overlay.image).harm(trace.confirmed_save(cut)) is none { return }
-    crash = Crash.explaining(trace, cut, overlay.image)
+  _ = each_state(trace, no_limit, (cut, edit search) => {
+    if session.load(search.image()).harm(trace.confirmed_save(cut)) is none { return }
+    crash = Crash.explaining(trace, cut, search.image())
     ways.add(way_of(shrink.shrink(crash, trace, image => session.load(image)), trace))
   })
 

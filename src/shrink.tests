@@ -1,6 +1,5 @@
 import ./brute_force { Moves, script, sector_count }
-import ./sketches { arbitrary_loader, sketch, spelled }
-import ./states
+import ./sketches { arbitrary_loader, each_state, sketch, spelled }
 
 // Shrinks a crash for a loader that finds a jumble on the listed disks, and is fine on the rest.
 fn shrunk(steps: Str, cut: Size, faults: [Fault], bad: [Str]) -> Crash {
@@ -49,9 +48,9 @@ test "whatever the loader, a shrunk failure replays and needs each of its faults
   seed: u64,
 ) {
   trace = sketch(sector_count, script(moves))
-  _ = states.each_state(trace, 1000, (cut, edit overlay) => {
-    if arbitrary_loader(seed, overlay.image).harm(trace.confirmed_save(cut)) is none { return }
-    start = Crash.explaining(trace, cut, overlay.image)
+  _ = each_state(trace, 1000, (cut, edit search) => {
+    if arbitrary_loader(seed, search.image()).harm(trace.confirmed_save(cut)) is none { return }
+    start = Crash.explaining(trace, cut, search.image())
     Failure { crash, harm } = shrink(start, trace, image => arbitrary_loader(seed, image))
     confirmed = trace.confirmed_save(crash.cut)
     expect crash.cut <= cut and crash.faults.size <= start.faults.size

@@ -3,6 +3,7 @@ import splitmix
 import ./brute_force { Event }
 import ./disk { Content, sector_size }
 import ./game { Loaded }
+import ./states { Coverage, Search }
 import ./trace { Trace }
 
 // Records steps such as "1=ab flush confirm", where 1=ab writes a to sector 1 and b to sector 2.
@@ -62,6 +63,13 @@ pub fn lettered_events(trace: Trace) -> List<Event> {
     :flush => :flush
     :confirm => :confirm
   })
+}
+
+// Runs a whole search, and stops at each state that it visits.
+pub fn each_state(trace: Trace, limit: Int, visit: fn(Size, edit Search)) -> Coverage {
+  var search = Search.new(trace, limit)
+  while search.next() { visit(search.cut, edit search) }
+  search.coverage
 }
 
 // A loader with no pattern to it, which is fine on about half of all disks.

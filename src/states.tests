@@ -5,15 +5,15 @@ import ./brute_force {
 import ./crash { Crash }
 import ./routines/catalog { Routine }
 import ./session { Session }
-import ./sketches { lettered, lettered_events, sketch, spelled }
+import ./sketches { each_state, lettered, lettered_events, sketch, spelled }
 
 const no_limit = 1_000_000
 
 // Returns each cut and disk that's visited, in order.
 fn visits(trace: Trace, limit: Int = no_limit) -> (List<(Int, Text)>, Coverage) {
   var seen = List<(Int, Text)>()
-  coverage = each_state(trace, limit, (cut, edit overlay) => {
-    seen.push((cut, spelled(trace, overlay.image)))
+  coverage = each_state(trace, limit, (cut, edit search) => {
+    seen.push((cut, spelled(trace, search.image())))
   })
 
   (seen, coverage)
@@ -40,8 +40,8 @@ test "and on each routine's own trace" {
   (saves, sectors) = each((4, 2), (3, 3))
   trace = Session.new(each(Routine.all), saves, sectors).trace
   var seen = List<(Int, Text)>()
-  coverage = each_state(trace, no_limit, (cut, edit overlay) => {
-    seen.push((cut, lettered(overlay.image)))
+  coverage = each_state(trace, no_limit, (cut, edit search) => {
+    seen.push((cut, lettered(search.image())))
   })
 
   (expected, duplicates) = disks_to_try(trace.sector_count, lettered_events(trace))
@@ -78,8 +78,8 @@ test "no state undoes a completed flush" (moves: Moves) {
 
 test "each state's explanation replays to that state" (moves: Moves) {
   trace = sketch(sector_count, script(moves))
-  _ = each_state(trace, no_limit, (cut, edit overlay) => {
-    expect Crash.explaining(trace, cut, overlay.image).replay(trace) == overlay.image
+  _ = each_state(trace, no_limit, (cut, edit search) => {
+    expect Crash.explaining(trace, cut, search.image()).replay(trace) == search.image()
   })
 }
 
@@ -115,14 +115,14 @@ test "a count that's too large for an Int is none" {
 test "the nearer states each restore one sector, and the state is then put back" {
   trace = sketch(3, "0=abc")
   var nearer = List<Text>()
-  _ = each_state(trace, no_limit, (_, edit overlay) => {
-    if spelled(trace, overlay.image) != ".b." { return }
-    expect not overlay.any_nearer(image => {
+  _ = each_state(trace, no_limit, (_, edit search) => {
+    if spelled(trace, search.image()) != ".b." { return }
+    expect not search.any_nearer(image => {
       nearer.push(spelled(trace, image))
       false
     })
 
-    expect overlay.any_nearer(_ => true) and spelled(trace, overlay.image) == ".b."
+    expect search.any_nearer(_ => true) and spelled(trace, search.image()) == ".b."
   })
 
   expect nearer == ["ab.", ".bc"]
