@@ -3,6 +3,8 @@
 // A state is a few changes, laid over the image in which every write landed. The sectors that
 // differ from that image are "stale". The states with the fewest stale sectors come first, so that
 // a walk that's stopped early has tried the simplest.
+part proofs/walk
+
 import ./disk { Content, Image }
 import ./space { Space }
 
@@ -21,10 +23,29 @@ pub type Walk {
   picks: List<Pick> = [],
   phase: Phase = :before_first,
 }
+  claim lists_doubts(@doubts, @space, @space.landed.size)
+  claim are_valid(@picks, @doubts)
+  claim spells(@picks, @doubts, @space.landed, @image)
+  claim if @phase == :before_first { @picks.size == 0 }
+
+// Says whether the walk has yet to reach this state.
+pub spec fn Walk.is_ahead(self, image: [Content]) -> Bool {
+  opaque
+  match @phase {
+    :before_first => true
+    :under_way => comes_before(@picks, picks_of(image, @doubts, @doubts.size))
+    :after_last => false
+  }
+}
 
 pub fn Walk.new(take space: Space) -> Walk {
+  claim result.space == space
+  claim every image: Image { result.is_ahead(image) }
+
   var doubts = List<Doubt>()
   for sector, older in space.older {
+    invariant lists_doubts(doubts, space, sector)
+
     if not older.is_empty() { doubts.push(Doubt { sector, older }) }
   }
 
@@ -33,10 +54,33 @@ pub fn Walk.new(take space: Space) -> Walk {
 
 // Moves to the next state, or returns false if there's none left.
 pub fn Walk.advance(edit self) -> Bool {
+  claim @space == old @space and @space.has(@image)
+
+  // It passes over no state, and doesn't stop while one is ahead.
+  claim every image: Image {
+    if @space.has(image) and (old self).is_ahead(image) {
+      result and (image == @image or @is_ahead(image))
+    }
+  }
+
+  spec before = self
   match @phase {
     :before_first => @phase = :under_way
     :under_way => if not @pick_next() { @phase = :after_last }
     :after_last => {}
+  }
+
+  proof spelled_is_a_state(self)
+  prove every image: Image {
+    if @space.has(image) and before.is_ahead(image) {
+      @phase == :under_way and (image == @image or @is_ahead(image))
+    }
+  } by {
+    target = picks_of(image, @doubts, @doubts.size)
+    prove are_valid(target, @doubts)
+    prove @phase == :under_way
+    prove target == @picks or comes_before(@picks, target)
+    if target == @picks { same_picks_same_state(self, image) }
   }
 
   @phase == :under_way
@@ -45,9 +89,23 @@ pub fn Walk.advance(edit self) -> Bool {
 // This works like an odometer. The last pick that can move on does so, and those after it start
 // over. If none can, they all start over, with one more.
 fn Walk.pick_next(edit self) -> Bool {
+  proved require @phase == :under_way
+  claim @space == old @space and @doubts == old @doubts and @phase == old @phase
+  claim every target: List<Pick> {
+    if are_valid(target, @doubts) and comes_before(old @picks, target) {
+      result and (target == @picks or comes_before(@picks, target))
+    }
+  }
+
   count = @picks.size
+  spec before = @picks
   while not @picks.is_empty() {
+    invariant @space == old @space and @doubts == old @doubts and @phase == old @phase
+    invariant @picks.is_prefix_of(before) and are_last_from(before, @picks.size, @doubts)
+
     last = @unpick()
+    spec moved = @picks.size
+    proof leaves_room(before, moved, @doubts)
     if last.choice + 1 < @doubts[last.at].older.size {
       @pick(Pick { at: last.at, choice: last.choice + 1 })
     } else if last.at + count - @picks.size == @doubts.size {
@@ -55,26 +113,71 @@ fn Walk.pick_next(edit self) -> Bool {
     }
 
     @pick_run(last.at + 1, count)
+    prove every target: List<Pick> {
+      if are_valid(target, @doubts) and comes_before(before, target) {
+        target == @picks or comes_before(@picks, target)
+      }
+    } by {
+      skips_nothing(before, @picks, moved, target, @doubts)
+    }
+
     return true
   }
 
+  prove every target: List<Pick> {
+    if are_valid(target, @doubts) and comes_before(before, target) {
+      count < target.size <= @doubts.size
+    }
+  } by {
+    last_are_last(before, target, 0, @doubts)
+    leaves_room(target, 0, @doubts)
+  }
+
+  proof if count > 0 { leaves_room(before, 0, @doubts) }
   if count == @doubts.size { return false }
   @pick_run(0, count + 1)
+  prove every target: List<Pick> {
+    if are_valid(target, @doubts) and target.size == count + 1 {
+      target == @picks or comes_before(@picks, target)
+    }
+  } by {
+    first_are_first(@picks, target, 0, @doubts)
+  }
+
   true
 }
 
 // Picks the first choice of each doubt from `first` on, until there are `count` picks.
 fn Walk.pick_run(edit self, first: Size, count: Size) {
-  for at in first..first + count - @picks.size { @pick(Pick { at, choice: 0 }) }
+  proved require @phase == :under_way and @picks.all(pick => pick.at < first)
+  proved require @picks.size <= count and first + count - @picks.size <= @doubts.size
+  claim @space == old @space and @doubts == old @doubts and @phase == old @phase
+  claim @picks.size == count and (old @picks).is_prefix_of(@picks)
+  claim is_run(@picks, old @picks.size, first)
+
+  for at in first..first + count - @picks.size {
+    invariant @space == old @space and @doubts == old @doubts and @phase == old @phase
+    invariant @picks.size == old @picks.size + at - first and (old @picks).is_prefix_of(@picks)
+    invariant is_run(@picks, old @picks.size, first)
+
+    @pick(Pick { at, choice: 0 })
+  }
 }
 
 fn Walk.pick(edit self, pick: Pick) {
+  proved require @phase == :under_way and @picks.all(earlier => earlier.at < pick.at)
+  claim @space == old @space and @doubts == old @doubts and @phase == old @phase
+  claim @picks == old @picks + [pick]
+
   doubt = @doubts[pick.at]
   @image[doubt.sector] = doubt.older[pick.choice]
   @picks.push(pick)
 }
 
 fn Walk.unpick(edit self) -> Pick {
+  claim @space == old @space and @doubts == old @doubts and @phase == old @phase
+  claim old @picks == @picks + [result]
+
   last = @picks.pop() else panic("there's a pick to take back")
   sector = @doubts[last.at].sector
   @image[sector] = @space.landed[sector]
@@ -83,7 +186,11 @@ fn Walk.unpick(edit self) -> Pick {
 
 // Says whether the test passes for some state that has one stale sector fewer than this one.
 pub fn Walk.any_nearer(edit self, test: fn([Content]) -> Bool) -> Bool {
+  claim identical(self, old self)
+
   for pick in @picks {
+    invariant identical(self, old self)
+
     sector = @doubts[pick.at].sector
     content = replace(edit @image[sector], @space.landed[sector])
     passes = test(@image)
