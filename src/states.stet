@@ -1,5 +1,5 @@
 // Goes through the disk states that a power cut could leave, for each cut of a trace in turn.
-import ./disk { Content }
+import ./disk { Content, Image }
 import ./space { Space }
 import ./trace { Trace }
 import ./walk { Walk }
@@ -9,6 +9,30 @@ pub data Unfinished { cut: Size, state_count: Int? }
 
 // `duplicates` counts the states that were skipped, as an earlier cut had left the same disk.
 pub data Coverage { visited: Int = 0, duplicates: Int = 0, unfinished: List<Unfinished> = [] }
+
+pub spec fn Coverage.is_unfinished(self, cut: Int) -> Bool {
+  @unfinished.any(each => each.cut == cut)
+}
+
+// A disk that the search has stopped at, for its caller to judge.
+pub spec data Visit { cut: Int, image: List<Content> }
+
+// Says whether this disk has been visited at this cut, or at an earlier one that had the same save
+// confirmed.
+pub spec fn was_tried(visits: [Visit], trace: Trace, cut: Int, image: [Content]) -> Bool {
+  any visit in visits {
+    visit.image == image
+      and 0 <= visit.cut <= cut <= trace.steps.size
+      and trace.confirmed_save(visit.cut) == trace.confirmed_save(cut)
+  }
+}
+
+// Every disk that the cut could leave was tried, or else the cut is listed as unfinished.
+pub spec fn is_covered(visits: [Visit], coverage: Coverage, trace: Trace, cut: Int) -> Bool {
+  coverage.is_unfinished(cut) or every image: Image {
+    if trace.can_leave(cut, image) { was_tried(visits, trace, cut, image) }
+  }
+}
 
 // The states that a cut shares with `finished[earlier]`. Only the sectors in `telling` can hold a
 // content that the earlier cut doesn't allow.
@@ -25,10 +49,26 @@ pub type Search {
   walk: Walk,
   finished: List<Space> = [],  // The cuts that were finished since the last confirmation.
   overlaps: List<Overlap> = [],
+  pub readonly visits: ProofOnly<List<Visit>> = proof_only([]),
 }
+  claim every earlier in 0..@cut { is_covered(@visits, @coverage, @trace, earlier) }
+  claim if @cut <= @trace.steps.size {
+    @walk.space.landed.size == @trace.sector_count
+      and every image: Image { @walk.space.has(image) == @trace.can_leave(@cut, image) }
+  }
+  claim if @cut <= @trace.steps.size {
+    every image: Image {
+      if @walk.space.has(image) and not @walk.is_ahead(image) {
+        was_tried(@visits, @trace, @cut, image)
+      }
+    }
+  }
+  claim if @cut <= @trace.steps.size { are_tried(@finished, @visits, @trace, @cut) }
+  claim if @cut <= @trace.steps.size { are_overlaps(@overlaps, @walk.space, @finished) }
 
 pub fn Search.new(trace: Trace, limit: Int) -> Search {
   require limit > 0
+  claim identical(result.trace, trace) and result.visits.size == 0
 
   Search { trace, limit, budget: limit, walk: Walk.new(Space.new(trace, 0)) }
 }
@@ -38,7 +78,21 @@ pub fn Search.image(self) -> [Content] { @walk.image }
 
 // Moves to the next state that isn't a duplicate, or returns false if there's none left.
 pub fn Search.next(edit self) -> Bool {
+  claim identical(@trace, old @trace)
+  claim @visits
+    == if result { old @visits + [Visit { cut: @cut, image: @image() }] } else { old @visits }
+
+  // It only stops at a disk that a power cut could leave.
+  claim if result { @trace.can_leave(@cut, @image()) }
+
+  // It only ends once it has tried them all, apart from the cuts that it lists as unfinished.
+  claim if not result {
+    every cut in 0..=@trace.steps.size { is_covered(@visits, @coverage, @trace, cut) }
+  }
+
   while @cut <= @trace.steps.size {
+    invariant identical(@trace, old @trace) and @visits == old @visits
+
     if @budget == 0 or not @walk.advance() {
       @end_cut()
       continue
@@ -47,6 +101,7 @@ pub fn Search.next(edit self) -> Bool {
     @budget -= 1
     if not is_duplicate(@walk.image, @overlaps, @finished) {
       @coverage.visited += 1
+      @visits = proof_only(@visits + [Visit { cut: @cut, image: @walk.image }])
       return true
     }
 
@@ -57,6 +112,9 @@ pub fn Search.next(edit self) -> Bool {
 }
 
 fn Search.end_cut(edit self) {
+  proved require @cut <= @trace.steps.size
+  claim identical(@trace, old @trace) and @visits == old @visits
+
   has_more = @walk.advance()
   if has_more {
     @coverage.unfinished.push(Unfinished { cut: @cut, state_count: @walk.space.state_count() })
@@ -64,18 +122,41 @@ fn Search.end_cut(edit self) {
     @finished.push(@walk.space)
   }
 
+  prove is_covered(@visits, @coverage, @trace, @cut)
+  prove are_tried(@finished, @visits, @trace, @cut)
   @cut += 1
   if @cut > @trace.steps.size { return }
   if @trace.steps[@cut - 1].action is :confirm { @finished.clear() }
+  prove @finished.size == 0 or @trace.confirmed_save(@cut) == @trace.confirmed_save(@cut - 1)
+  prove are_tried(@finished, @visits, @trace, @cut)
   @walk = Walk.new(Space.new(@trace, @cut))
   @overlaps = overlaps_with(@walk.space, @finished)
   @budget = @limit
 }
 
+spec fn are_tried(spaces: [Space], visits: [Visit], trace: Trace, cut: Int) -> Bool {
+  every space in spaces {
+    every image: Image {
+      if space.has(image) { was_tried(visits, trace, cut, image) }
+    }
+  }
+}
+
+spec fn are_overlaps(overlaps: [Overlap], space: Space, finished: [Space]) -> Bool {
+  every overlap in overlaps {
+    overlap.earlier < finished.size
+      and space.tells_apart(finished[overlap.earlier], overlap.telling)
+  }
+}
+
 // The latest cut comes first, as it's the likeliest to have a state.
 fn overlaps_with(space: Space, finished: [Space]) -> List<Overlap> {
+  claim are_overlaps(result, space, finished)
+
   var overlaps = List<Overlap>()
   for earlier in reverse 0..finished.size {
+    invariant are_overlaps(overlaps, space, finished)
+
     if space.telling_sectors(finished[earlier]) is some(telling) {
       overlaps.push(Overlap { earlier, telling })
     }
@@ -89,4 +170,8 @@ fn is_duplicate(image: [Content], overlaps: [Overlap], finished: [Space]) -> Boo
 }
 
 // Says whether the test passes for some state that has one stale sector fewer than this one.
-pub fn Search.any_nearer(edit self, test: fn([Content]) -> Bool) -> Bool { @walk.any_nearer(test) }
+pub fn Search.any_nearer(edit self, test: fn([Content]) -> Bool) -> Bool {
+  claim identical(self, old self)
+
+  @walk.any_nearer(test)
+}
