@@ -1,6 +1,6 @@
 // Runs a loader on every state of a trace, and finds each way that it loses progress.
 import ./crash { Crash, Fault }
-import ./disk { Content }
+import ./disk { Content, Image }
 import ./game { Harm, Loaded }
 import ./shrink { Failure }
 import ./states { Coverage, Search }
@@ -21,6 +21,18 @@ pub fn Findings.verdict(self) -> Verdict {
 
 pub fn explore(trace: Trace, limit: Int, load: pure fn([Content]) -> Loaded) -> Findings {
   require limit > 0
+  claim every failure in result.failures { failure.is_minimal(trace, load) }
+  claim result.failing >= 0 and (result.failing > 0) == (result.failures.size > 0)
+
+  // If a power cut can leave a disk that loses progress, there's a failure to show, or else that
+  // cut is listed as unfinished.
+  claim every cut in 0..=trace.steps.size {
+    every image: Image {
+      if trace.can_leave(cut, image) and load(image).harm(trace.confirmed_save(cut)) is not none {
+        result.failures.size > 0 or result.coverage.is_unfinished(cut)
+      }
+    }
+  }
 
   confirmed_at = List.filled_by(trace.steps.size + 1, cut => trace.confirmed_save(cut))
   var failing = 0, examples = Map<Way, Failure>()
@@ -28,6 +40,18 @@ pub fn explore(trace: Trace, limit: Int, load: pure fn([Content]) -> Loaded) -> 
   var shrunk = Set<Shape>()
   var search = Search.new(trace, limit)
   while search.next() {
+    invariant identical(search.trace, trace)
+    invariant every _, example in examples { example.is_minimal(trace, load) }
+    invariant failing >= 0 and (failing > 0) == (examples.size > 0)
+    invariant latest_cut.size == Harm.all.size
+    invariant if failing == 0 { shrunk.size == 0 and latest_cut.all(cut => cut == -1) }
+    invariant if failing == 0 {
+      every visit in search.visits {
+        visit.cut <= trace.steps.size
+          and load(visit.image).harm(trace.confirmed_save(visit.cut)) is none
+      }
+    }
+
     cut = search.cut
     confirmed = confirmed_at[cut]
     harm = load(search.image()).harm(confirmed) else continue

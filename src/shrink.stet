@@ -11,15 +11,20 @@ pub fn harm_of(crash: Crash, trace: Trace, load: pure fn([Content]) -> Loaded) -
   load(crash.replay(trace)).harm(trace.confirmed_save(crash.cut))
 }
 
-// Returns a failure that needs every one of its faults: without any one, the game loads properly.
+// Says whether the crash can happen and does its harm, and needs every one of its faults: without
+// any one, the game loads properly.
+pub spec fn Failure.is_minimal(self, trace: Trace, load: pure fn([Content]) -> Loaded) -> Bool {
+  @crash.is_possible(trace)
+    and harm_of(@crash, trace, load) == @harm
+    and every at in 0..@crash.faults.size { harm_of(@crash.without_fault(at), trace, load) is none }
+}
+
+// Returns a minimal failure.
 //
 // It terminates because each change leaves fewer faults, or else fewer tears, or else fewer lost
 // writes, or else an earlier cut.
 pub fn shrink(start: Crash, trace: Trace, load: pure fn([Content]) -> Loaded) -> Failure {
-  claim harm_of(result.crash, trace, load) == result.harm
-  claim every at in 0..result.crash.faults.size {
-    harm_of(result.crash.without_fault(at), trace, load) is none
-  }
+  claim result.is_minimal(trace, load)
 
   harm = harm_of(start, trace, load) else panic("a crash that's shrunk has to lose progress")
   var failure = Failure { crash: start, harm }

@@ -15,14 +15,14 @@ pub spec fn Coverage.is_unfinished(self, cut: Int) -> Bool {
 }
 
 // A disk that the search has stopped at, for its caller to judge.
-pub spec data Visit { cut: Int, image: List<Content> }
+pub data Visit { cut: Size, image: Image }
 
 // Says whether this disk has been visited at this cut, or at an earlier one that had the same save
 // confirmed.
 pub spec fn was_tried(visits: [Visit], trace: Trace, cut: Int, image: [Content]) -> Bool {
   any visit in visits {
     visit.image == image
-      and 0 <= visit.cut <= cut <= trace.steps.size
+      and visit.cut <= cut <= trace.steps.size
       and trace.confirmed_save(visit.cut) == trace.confirmed_save(cut)
   }
 }
