@@ -4,11 +4,12 @@ import io
 import parallel
 import system
 import unicode
+import ./checked { Checked, survives_every_crash }
 import ./crash { Crash, Fault }
 import ./explore { Verdict }
 import ./game { SaveCount, SectorCount }
 import ./notation
-import ./report { Checked }
+import ./report
 import ./routines/catalog { Routine }
 import ./session { Session }
 import ./shrink
@@ -48,10 +49,14 @@ const bad_input_code: u8 = 2
 const unfinished_code: u8 = 3
 
 fn check(routines: [Routine], options: Options, limit: Limit) -> Answer {
+  claim if result.exit_code == 0 {
+    every routine in routines {
+      survives_every_crash(Session.new(routine, options.saves, options.sectors))
+    }
+  }
+
   results = parallel.map(routines, routine => {
-    session = Session.new(routine, options.saves, options.sectors)
-    findings = explore.explore(session.trace, limit, image => session.load(image))
-    Checked { session, findings }
+    Checked.new(Session.new(routine, options.saves, options.sectors), limit)
   })
 
   Answer {

@@ -1,13 +1,12 @@
 // The report that `check` prints.
 import unicode
+import ./checked { Checked }
 import ./crash { Crash }
 import ./explore { Findings }
 import ./notation
 import ./session { Session }
 import ./states { Unfinished }
 import ./timeline
-
-pub data Checked { session: Session, findings: Findings }
 
 // Has a section for each routine, and if there are several, a table that sums them up.
 pub fn write(results: [Checked], limit: Int) -> Text {
