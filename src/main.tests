@@ -138,8 +138,9 @@ test "with no routine named, it checks them all and sums them up" with scenarios
 }
 
 test "each printed replay fails as told, and is fine without any one of its faults" with scenarios {
+  options = each("--sectors 2", "--saves 5 --sectors 3 --limit 40")
   with_tool(() => {
-    printed = run_command("check --sectors 2").stdout
+    printed = run_command("check {options}").stdout
     commands =
       printed.lines().filter_map(line => line.trim().strip_prefix("Replay: crash-explorer "))
     expect commands.size >= 10

@@ -1,14 +1,15 @@
 #!/bin/sh
-# Runs the built program, $PROGRAM, at full size. Each run takes about a second or less, so the time
-# limits leave room for a slow machine.
+# Runs the built program, $PROGRAM, at full size. The last run takes a few seconds and the others
+# well under one, so the time limits leave room for a slow machine.
 set -eu
 
-# Runs `check` with a time limit, and compares its exit code.
+# Runs `check` with a time limit in seconds, and compares its exit code.
 check() {
-  expected_code=$1
-  shift
+  seconds=$1
+  expected_code=$2
+  shift 2
   code=0
-  timeout 30 "$PROGRAM" check "$@" > out || code=$?
+  timeout "$seconds" "$PROGRAM" check "$@" > out || code=$?
   [ "$code" = "$expected_code" ] || { echo "check $*: exit code $code, not $expected_code"; exit 1; }
 }
 
@@ -18,17 +19,17 @@ expect_text() {
 
 # Each save is a write of 17 sectors, with 2^17 states. One of those is the disk from before, which
 # is tried again once that save's predecessor is confirmed. So there are 3 * 2^17 + 1 in all.
-check 0 slots --sectors 16
+check 10 0 slots --sectors 16
 expect_text 'Disks: 393,217 tried, 0 failed'
 
 # Hundreds of thousands of failing disks come down to a few timelines.
-check 1 in-place --sectors 18
+check 10 1 in-place --sectors 18
 expect_text 'LOSES PROGRESS in 2 ways'
 
 # The default run finishes every routine.
-check 1
+check 10 1
 if grep -qi unfinished out; then echo "the default run didn't finish"; exit 1; fi
 
 # The largest game and the most saves, where thousands of pairs of sectors can tear together.
-check 1 --sectors 64 --saves 32 --limit 10000
+check 30 1 --sectors 64 --saves 32 --limit 10000
 expect_text 'Save 32 has too many states to finish'

@@ -1,0 +1,54 @@
+import ./brute_force { brute_force }
+import ./routines/catalog { Routine }
+import ./sketches { lettered_events }
+
+type SmallLimit = Int where 1 <= it <= 80
+
+test "the report names just the saves that brute force finds too large, and tells each failure" (
+  routine: Routine,
+  limit: SmallLimit,
+) {
+  checked = Checked.new(Session.new(routine, 3, 2), limit)
+  trace = checked.session.trace
+  events = lettered_events(trace)
+
+  // For each save that's over the limit, the most states that one of its cuts has.
+  var too_large = Map<Size, Int>()
+  for at, step in trace.steps {
+    count = brute_force(trace.sector_count, events[..=at]).size
+    if count > limit {
+      too_large[step.save] = max(count, too_large.get(step.save) else 0)
+    }
+  }
+
+  text = write([checked], limit)
+  expect text.count("too many states") == too_large.size
+  for save, count in too_large {
+    expect text.contains("\nSave {save} has too many states to finish: {count} after step ")
+  }
+
+  failures = checked.findings.failures
+  heading = text.lines()[0]
+  expect heading.ends_with(": safe") == (too_large.is_empty() and failures.is_empty())
+  expect heading.contains("LOSES PROGRESS") == not failures.is_empty()
+  expect heading.lower_ascii().contains("unfinished") == not too_large.is_empty()
+
+  expect text.count("Replay: ") == failures.size
+  for at, failure in failures {
+    told = timeline.tell(checked.session, failure.crash).lines().map(line => "     {line}\n")
+    expect text.contains("  {at + 1}. {failure.harm.title}\n{told.join("")}     Replay: ")
+  }
+}
+
+test "the summary gives each routine the verdict of its own section" {
+  results = Routine.all.map(routine => Checked.new(Session.new(routine, 2, 2), 8))
+  (sections, some(table)) = write(results, 8).cut_text("== Summary\n") else panic("a summary")
+  headings = sections.lines().filter_map(line => line.strip_prefix("== "))
+  rows = table.lines()[1..]
+  expect headings.size == Routine.all.size and rows.size == Routine.all.size
+  for at, heading in headings {
+    (title, some(verdict)) = heading.cut_text(": ") else panic("a heading has a verdict")
+    expect title == Routine.all[at].title()
+    expect rows[at].starts_with("{title} ") and rows[at].ends_with("  {verdict}")
+  }
+}
