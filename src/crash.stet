@@ -123,7 +123,11 @@ spec fn Crash.reaches(self, trace: Trace, step: Size, sector: Size) -> Bool {
 
 // A write lands after those that it waits for, and after the earlier ones that aren't late.
 spec fn Crash.lands_after(self, step: Size, other: Size) -> Bool {
-  if step > other { not @is_late(other) } else { step < other and @faults.has(:late(step, other)) }
+  if step > other {
+    every fault in @faults { not (fault is :late(held, _) and held == other) }
+  } else {
+    step < other and @faults.has(:late(step, other))
+  }
 }
 
 spec fn Crash.reaches_last(self, trace: Trace, last: Size, sector: Size) -> Bool {

@@ -8,7 +8,20 @@ pub data Failure { crash: Crash, harm: Harm }
 
 // Replays the crash, runs the loader on the disk that it leaves, and judges what that loads.
 pub fn harm_of(crash: Crash, trace: Trace, load: pure fn([Content]) -> Loaded) -> Harm? {
+  // The claims about failures all use this function, so here it's held to the steps themselves.
+  claim (result is none) == match load(crash.replay(trace)) {
+    :save(number) => confirms_none_after(trace, crash.cut, number)
+    :nothing => confirms_none_after(trace, crash.cut, 0)
+    :jumble => false
+  }
+
   load(crash.replay(trace)).harm(trace.confirmed_save(crash.cut))
+}
+
+spec fn confirms_none_after(trace: Trace, cut: Size, save: Size) -> Bool {
+  every at, step in trace.steps {
+    if at < cut and step.action is :confirm { step.save <= save }
+  }
 }
 
 // Says whether the crash can happen and does its harm, and needs every one of its faults: without
