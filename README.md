@@ -49,18 +49,28 @@ Pending writes can vanish, tear and land in any order, so each sector independen
 To try a routine of your own, write its `save` and `load` in src/routines/, and add it to catalog.stet there.
 
 ## What's proved
-- A shrunk failure does the harm that it's labeled with when it's replayed, and without any one of its faults it does none.
-- A fault is refused if a flush has completed since its write. After a replay, each sector holds what it did at the last flush, or what a pending write put there.
-- A load only counts as harmless if it's, byte for byte, a save no older than the confirmed one, or if it finds nothing and nothing was confirmed.
-- A routine's verdict is "safe" only if no failing disk and no unfinished cut was counted, and the exit code for a set of verdicts is 0 only if all are safe.
+These hold for runs that end without a panic. A disk is one that a cut *could leave* if each sector holds what it did at the last completed flush, or what a pending write puts there.
 
-These rest on helpers that are only tested: working out the disk as of a flush, finding the last confirmed save, what each fault does to a write, and passing each result on to the report.
+- **Safe means safe.** If a routine's verdict is "safe", no crash loses progress, whatever its cut and its faults. `check` only exits with 0 if that's so of every routine that it ran, at the given `--saves` and `--sectors`.
+- **Failures are real and minimal.** Each failure that's handed to the report can happen, and does the harm that it's labeled with when it's replayed with the routine's loader. Without any one of its faults, it does none. The verdict is "loses progress" exactly if there's such a failure.
+- **No disk is missed.** The search tries every disk that a cut could leave, and no other, unless it lists that cut as unfinished. It only skips a disk that it has already tried with the same save confirmed. If one of a finished cut's disks loses progress, there's at least one failure to show.
+- **No flush is undone,** on a disk that's tried or one that's replayed. Once a flush has followed a write, its sectors hold that write or a later one, and a fault on it is refused.
+- **Faults do what the table says.** After a replay, each sector holds a pending write that wasn't lost or torn there, or what was flushed if there's none. That write is the last to land: none of the others waits for it, and unless it's late, none is newer. Every disk that a cut could leave is the replay of some crash.
+- **Harm is judged by the trace.** A load is harmless exactly if it's, byte for byte, a save no older than any that was confirmed before the cut, or if it finds nothing and nothing was confirmed. A real save is never called corrupt. The trace records each write's own bytes.
+- **The exit code** for a set of verdicts is 0 if all are safe, 1 if any loses progress, and otherwise 3.
+
+The proofs start at the recorded trace and the loader's answer, and stop at the findings that the report is written from. They don't cover the routines, reading a disk's bytes, the command line or any printed text.
 
 ## What's only tested
-- The search reaches exactly the states that brute force does, undoes no flush, and lists just the cuts that are over the limit. Brute force tries every order and every tear, on generated traces and on every trace of four steps from a small set.
-- Every failing disk is counted, and if there's one, a failure is reported. Only the simplest are shrunk. For the routines here, on small games, shrinking them all finds no other way.
-- Each replay command in the report prints the timeline above it, and loses no progress with any one fault taken out.
+- The disks that a cut could leave are those that brute force reaches, by trying every order and every tear. That's compared on generated traces of three and six sectors, on every trace of four steps from a small set, and on each routine's own trace for small games.
+- The search ends, tries no disk twice between confirmations unless a cut was unfinished, and lists just the cuts that are over the limit. The proofs would let it give up on any cut, as long as it said so.
+- The counts of disks that were tried, failed and skipped.
+- Only the simplest failing disks are shrunk. For the routines here, on small games, shrinking them all finds no other way.
+- A replay agrees with a plain model of a disk, with many faults at once, and accepts just the faults that the model does. That settles the order of several late writes, which the proof leaves partly open.
+- Following a timeline by hand leaves the disk that was replayed, and its last lines say what the game loads from that.
+- The report gives each routine's verdict, tells each failure, and names just the saves that are too large.
+- Each replay command in the report prints the timeline above it and exits with 1, and loses no progress with any one fault taken out.
 - The sound routines are safe, and each broken one does the harm that's expected.
 - The built program's speed (test/speed.sh).
 
-At run time, every replay checks that its faults can happen.
+At run time, every replay checks that its faults can happen, and the shrinker checks that the crash it's given loses progress.
