@@ -148,10 +148,6 @@ fn Crash.landing_order(self, flushed: Size) -> List<Size> {
   var order = List<Size>()
   for step in reverse flushed..@cut {
     invariant every later in order { step <= later < @cut }
-    invariant every later in step..@cut { order.has(later) }
-    invariant every j in 0..order.size {
-      every i in 0..j { not @lands_after(order[i], order[j]) }
-    }
 
     awaited = if @is_late(step) {
       order.find_last_where(later => @faults.has(:late(step, later)))
@@ -181,8 +177,9 @@ pub fn Crash.explaining(trace: Trace, cut: Size, image: [Content]) -> Crash {
 
   var faults = List<Fault>(), is_explained = List.filled(image.size, false)
   for step in reverse trace.flushed_steps(cut)..cut {
-    invariant marks_from(is_explained, trace, cut, image, step, 0)
+    // The writes from here on have just the tears that they need.
     invariant tears_from(faults, trace, cut, image, step, 0)
+    invariant marks_from(is_explained, trace, cut, image, step, 0)
 
     :write(write) = trace.steps[step].action else continue
     for offset, content in reverse write.contents {

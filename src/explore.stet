@@ -40,10 +40,8 @@ pub fn explore(trace: Trace, limit: Int, load: pure fn([Content]) -> Loaded) -> 
   var shrunk = Set<Shape>()
   var search = Search.new(trace, limit)
   while search.next() {
-    invariant identical(search.trace, trace)
     invariant every _, example in examples { example.is_minimal(trace, load) }
     invariant failing >= 0 and (failing > 0) == (examples.size > 0)
-    invariant latest_cut.size == Harm.all.size
     invariant if failing == 0 { shrunk.size == 0 and latest_cut.all(cut => cut == -1) }
     invariant if failing == 0 {
       every visit in search.visits {

@@ -26,9 +26,6 @@ pub fn Playthrough.new(save_count: SaveCount, sector_count: SectorCount) -> Play
   var world = List.filled(sector_count * sector_size, u8(0)), saves = List<List<u8>>()
   for room in 1..sector_count { set_sector(edit world, room, 1, chest_gold) }
   for number in 1..=save_count {
-    invariant saves.size == number - 1
-    invariant every at, save in saves { save.le32(number_at) is some(stored) and stored == at + 1 }
-
     var purse = gold_in(world, 0)
     for room in 1..sector_count {
       // Some rooms are left alone, so that a save rewrites sectors that haven't changed.

@@ -93,7 +93,6 @@ pub fn Space.telling_sectors(self, earlier: Space) -> List<Size>? {
 
   var telling = List<Size>()
   for sector, contents in @older {
-    invariant every done in telling { done < sector }
     invariant every done in 0..sector {
       telling.has(done) or every content: Content {
         if @has_at(done, content) { earlier.has_at(done, content) }

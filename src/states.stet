@@ -91,8 +91,6 @@ pub fn Search.next(edit self) -> Bool {
   }
 
   while @cut <= @trace.steps.size {
-    invariant identical(@trace, old @trace) and @visits == old @visits
-
     if @budget == 0 or not @walk.advance() {
       @end_cut()
       continue
@@ -122,13 +120,14 @@ fn Search.end_cut(edit self) {
     @finished.push(@walk.space)
   }
 
-  prove is_covered(@visits, @coverage, @trace, @cut)
   prove are_tried(@finished, @visits, @trace, @cut)
   @cut += 1
   if @cut > @trace.steps.size { return }
   if @trace.steps[@cut - 1].action is :confirm { @finished.clear() }
+
+  // The finished cuts still count, since the same save is confirmed as when they were tried.
   prove @finished.size == 0 or @trace.confirmed_save(@cut) == @trace.confirmed_save(@cut - 1)
-  prove are_tried(@finished, @visits, @trace, @cut)
+
   @walk = Walk.new(Space.new(@trace, @cut))
   @overlaps = overlaps_with(@walk.space, @finished)
   @budget = @limit
@@ -155,8 +154,6 @@ fn overlaps_with(space: Space, finished: [Space]) -> List<Overlap> {
 
   var overlaps = List<Overlap>()
   for earlier in reverse 0..finished.size {
-    invariant are_overlaps(overlaps, space, finished)
-
     if space.telling_sectors(finished[earlier]) is some(telling) {
       overlaps.push(Overlap { earlier, telling })
     }

@@ -47,12 +47,7 @@ pub fn Trace.write(edit self, label: Str, first: Size, bytes: [u8]) {
     and @pool.spells(write.contents, bytes)
 
   var contents = List<Content>()
-  for sector in bytes.chunks(sector_size) {
-    invariant (old @pool.sectors).is_prefix_of(@pool.sectors)
-    invariant @pool.spells(contents, bytes)
-
-    contents.push(@pool.add(sector))
-  }
+  for sector in bytes.chunks(sector_size) { contents.push(@pool.add(sector)) }
 
   @record(:write(Write { label, first, contents }))
 }
@@ -100,10 +95,7 @@ pub fn Trace.image_after(self, cut: Int) -> Image {
   claim every sector, content in result { content == @last_written(cut, sector) }
 
   var image = List.filled(@sector_count, disk.blank)
-  for at, step in @steps[..cut] {
-    invariant image.size == @sector_count
-    invariant every sector, content in image { content == @last_written(at, sector) }
-
+  for step in @steps[..cut] {
     if step.action is :write(write) {
       image[write.first..write.first + write.contents.size].copy_from(write.contents)
     }

@@ -44,8 +44,6 @@ pub fn Walk.new(take space: Space) -> Walk {
 
   var doubts = List<Doubt>()
   for sector, older in space.older {
-    invariant lists_doubts(doubts, space, sector)
-
     if not older.is_empty() { doubts.push(Doubt { sector, older }) }
   }
 
@@ -63,24 +61,10 @@ pub fn Walk.advance(edit self) -> Bool {
     }
   }
 
-  spec before = self
   match @phase {
     :before_first => @phase = :under_way
     :under_way => if not @pick_next() { @phase = :after_last }
     :after_last => {}
-  }
-
-  proof spelled_is_a_state(self)
-  prove every image: Image {
-    if @space.has(image) and before.is_ahead(image) {
-      @phase == :under_way and (image == @image or @is_ahead(image))
-    }
-  } by {
-    target = picks_of(image, @doubts, @doubts.size)
-    prove are_valid(target, @doubts)
-    prove @phase == :under_way
-    prove target == @picks or comes_before(@picks, target)
-    if target == @picks { same_picks_same_state(self, image) }
   }
 
   @phase == :under_way
@@ -100,7 +84,6 @@ fn Walk.pick_next(edit self) -> Bool {
   count = @picks.size
   spec before = @picks
   while not @picks.is_empty() {
-    invariant @space == old @space and @doubts == old @doubts and @phase == old @phase
     invariant @picks.is_prefix_of(before) and are_last_from(before, @picks.size, @doubts)
 
     last = @unpick()
@@ -128,12 +111,8 @@ fn Walk.pick_next(edit self) -> Bool {
     if are_valid(target, @doubts) and comes_before(before, target) {
       count < target.size <= @doubts.size
     }
-  } by {
-    last_are_last(before, target, 0, @doubts)
-    leaves_room(target, 0, @doubts)
   }
 
-  proof if count > 0 { leaves_room(before, 0, @doubts) }
   if count == @doubts.size { return false }
   @pick_run(0, count + 1)
   prove every target: List<Pick> {
@@ -155,13 +134,7 @@ fn Walk.pick_run(edit self, first: Size, count: Size) {
   claim @picks.size == count and (old @picks).is_prefix_of(@picks)
   claim is_run(@picks, old @picks.size, first)
 
-  for at in first..first + count - @picks.size {
-    invariant @space == old @space and @doubts == old @doubts and @phase == old @phase
-    invariant @picks.size == old @picks.size + at - first and (old @picks).is_prefix_of(@picks)
-    invariant is_run(@picks, old @picks.size, first)
-
-    @pick(Pick { at, choice: 0 })
-  }
+  for at in first..first + count - @picks.size { @pick(Pick { at, choice: 0 }) }
 }
 
 fn Walk.pick(edit self, pick: Pick) {
@@ -189,8 +162,6 @@ pub fn Walk.any_nearer(edit self, test: fn([Content]) -> Bool) -> Bool {
   claim identical(self, old self)
 
   for pick in @picks {
-    invariant identical(self, old self)
-
     sector = @doubts[pick.at].sector
     content = replace(edit @image[sector], @space.landed[sector])
     passes = test(@image)

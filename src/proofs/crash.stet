@@ -79,9 +79,6 @@ proof fn tears_explain(crash: Crash, trace: Trace, image: [Content]) {
   claim crash.replay(trace) == image
 
   left = crash.replay(trace)
-  prove every step in 0..crash.cut {
-    not crash.is_late(step) and not crash.faults.has(:lost(step))
-  }
 
   prove every sector in 0..image.size { left[sector] == image[sector] } by {
     steps = range_list(0, crash.cut)

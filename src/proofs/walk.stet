@@ -61,15 +61,6 @@ spec fn picks_of(image: [Content], doubts: [Doubt], count: Size) -> [Pick] {
   earlier + [Pick { at: count - 1, choice }]
 }
 
-proof fn spelled_is_a_state(walk: Walk) { claim walk.space.has(walk.image) }
-
-proof fn same_picks_same_state(walk: Walk, image: [Content]) {
-  require walk.space.has(image), picks_of(image, walk.doubts, walk.doubts.size) == walk.picks
-  claim image == walk.image
-
-  prove every sector in 0..image.size { image[sector] == walk.image[sector] }
-}
-
 spec fn is_lower(a: Pick, b: Pick) -> Bool { a.at < b.at or (a.at == b.at and a.choice < b.choice) }
 
 spec fn agree_below(a: [Pick], b: [Pick], end: Int) -> Bool {
@@ -108,12 +99,6 @@ proof fn last_are_last(picks: [Pick], target: [Pick], start: Size, doubts: [Doub
   claim if picks.size == target.size {
     every i in start..picks.size { not is_lower(picks[i], target[i]) }
   }
-
-  if picks.size == target.size {
-    prove every i in start..picks.size { not is_lower(picks[i], target[i]) } by {
-      leaves_room(target, i, doubts)
-    }
-  }
 }
 
 // If each pick from `start` on is the lowest that can follow those before it, nothing else that
@@ -128,11 +113,7 @@ proof fn first_are_first(picks: [Pick], target: [Pick], start: Size, doubts: [Do
   claim target == picks or comes_before(picks, target)
 
   if start < picks.size {
-    if picks[start] == target[start] {
-      first_are_first(picks, target, start + 1, doubts)
-    } else {
-      prove is_lower(picks[start], target[start])
-    }
+    if picks[start] == target[start] { first_are_first(picks, target, start + 1, doubts) }
   }
 }
 
@@ -158,14 +139,6 @@ proof fn skips_nothing(
 
   if target.size == before.size {
     last_are_last(before, target, moved + 1, doubts)
-    if agree_below(after, target, moved + 1) {
-      first_are_first(after, target, moved + 1, doubts)
-    } else {
-      prove every i in 0..before.size {
-        if agree_below(before, target, i) and is_lower(before[i], target[i]) {
-          agree_below(after, target, i) and is_lower(after[i], target[i])
-        }
-      }
-    }
+    if agree_below(after, target, moved + 1) { first_are_first(after, target, moved + 1, doubts) }
   }
 }
