@@ -32,3 +32,11 @@ test "a torn slot leaves the other one, if the loader looks there" {
   expect load_after(:slots, 7, [:torn(6, 1)]) == :save(2)
   expect load_after(:slots_no_fallback, 4, [:torn(3, 6)]) == :nothing
 }
+
+// These tears leave the game's CRC-32C as it should be.
+test "a large game that tears in many places isn't taken for whole" {
+  session = Session.new(each(Routine.slots, Routine.mirror), 1, 29)
+  sectors: List<Size> = [1, 2, 3, 4, 8, 9, 14, 17, 20, 21, 22, 24, 25, 26, 29]
+  crash = Crash { cut: 1, faults: sectors.map(sector => Fault.torn(0, sector)) }
+  expect session.load(crash.replay(session.trace)) == :nothing
+}
