@@ -1,7 +1,7 @@
 import ./brute_force { Moves, disks_to_try, script, sector_count }
 import ./routines/catalog { Routine }
 import ./session { Session }
-import ./sketches { arbitrary_loader, each_state, from_lettered, lettered_events, sketch }
+import ./sketches { arbitrary_loader, each_state, from_lettered, lettered_events, sketch, spelled }
 
 const no_limit = 1_000_000
 
@@ -40,6 +40,28 @@ test "a harm that only shows when a whole write vanishes isn't hidden by the tea
   })
 
   expect findings.failures.map(failure => failure.harm) == [:corrupt, :wiped]
+}
+
+test "nor by another write that does the same harm when it vanishes" {
+  trace = sketch(4, "0=ab 2=cd confirm")
+  findings = explore(trace, no_limit, image => match spelled(trace, image) {
+    "abcd" => :save(1)
+    "..cd" | "ab.." | "...." => :nothing
+    else => :jumble
+  })
+
+  wiped = findings.failures.filter(failure => failure.harm == :wiped)
+  expect wiped.map(failure => failure.crash.faults) == [[:lost(0)], [:lost(1)]]
+}
+
+test "a tear that only does harm once a later write lands isn't hidden by one that does at once" {
+  trace = sketch(3, "0=ab 2=c")
+  findings = explore(trace, no_limit, image => {
+    if spelled(trace, image) is ".b." | ".bc" | "a.c" { :jumble } else { :nothing }
+  })
+
+  expect findings.failures.map(failure => failure.crash)
+    == [Crash { cut: 1, faults: [:torn(0, 0)] }, Crash { cut: 2, faults: [:torn(0, 1)] }]
 }
 
 fn explored(session: Session, limit: Int = no_limit) -> Findings {

@@ -7,7 +7,8 @@ import ./states { Coverage, Search }
 import ./trace { Trace }
 
 // Records steps such as "1=ab flush confirm", where 1=ab writes a to sector 1 and b to sector 2.
-// A period stands for a blank sector. A new save begins after each confirmation.
+// A period stands for a blank sector. Each write is its own label, and a new save begins after each
+// confirmation.
 pub fn sketch(sector_count: Size, steps: Str) -> Trace {
   var trace = Trace.new(sector_count)
   trace.begin_save()
@@ -21,7 +22,7 @@ pub fn sketch(sector_count: Size, steps: Str) -> Trace {
       (digits, some(letters)) = step.cut('=') else panic("a step is flush, confirm or a write")
       first = digits.to_int() else panic("a write starts with its sector")
       bytes = letters.bytes.flat_map(letter => List.filled(sector_size, byte_for(letter)))
-      trace.write("data", first, bytes)
+      trace.write(step, first, bytes)
     }
   }
 
