@@ -1,4 +1,5 @@
-import ./brute_force { Moves, disks_to_try, script, sector_count }
+import ./brute_force { Moves, disks_to_try, events_of, script, sector_count }
+import ./plain_disk { plain_replay, possible_faults }
 import ./routines/catalog { Routine }
 import ./session { Session }
 import ./sketches { arbitrary_loader, each_state, from_lettered, lettered_events, sketch, spelled }
@@ -19,6 +20,42 @@ test "whatever the loader, each failing state is counted, and something is repor
   findings = explore(trace, no_limit, image => arbitrary_loader(seed, image))
   expect findings.coverage == coverage and findings.failing == failing
   expect findings.failures.is_empty() == (failing == 0)
+}
+
+// Returns the crashes with one lost write or one torn sector. Those that leave a duplicate are left
+// out, since a disk is told by the first cut that can leave it.
+fn single_faults(moves: Moves) -> List<Crash> {
+  var crashes = List<Crash>()
+  for (cut, letters) in disks_to_try(sector_count, events_of(moves)).0 {
+    events = events_of(moves[..cut])
+    for fault in possible_faults(events) {
+      if fault is not :late(_, _) and plain_replay(sector_count, events, [fault]) == letters {
+        crashes.push(Crash { cut, faults: [fault] })
+      }
+    }
+  }
+
+  crashes
+}
+
+test "whatever the loader, each way that takes one lost write or one torn sector is reported" (
+  moves: Moves,
+  first_seed: u64,
+) {
+  trace = sketch(sector_count, script(moves))
+  crashes = single_faults(moves)
+
+  // Few loaders have one way behind another, so each trace gets many.
+  for offset in 0..30 {
+    seed = first_seed +% u64(offset)
+    findings = explore(trace, no_limit, image => arbitrary_loader(seed, image))
+    ways = findings.failures.map(failure => way_of(failure, trace))
+    for crash in crashes {
+      if shrink.harm_of(crash, trace, image => arbitrary_loader(seed, image)) is none { continue }
+      failure = shrink.shrink(crash, trace, image => arbitrary_loader(seed, image))
+      if failure.crash == crash { expect ways.has(way_of(failure, trace)) }
+    }
+  }
 }
 
 test "a disk that was fine before a confirmation is judged again after it" {
