@@ -4,6 +4,7 @@
 - **Is the power cut itself one of a failure's faults?** We take it that it isn't. A fault is something that happens to a pending write, so a failure can have none, if the cut alone does the harm.
 - **What does it take for a failure to "disappear"?** We take the strict reading. Without the fault, the game has to load properly, and not just fail in another way.
 - **Which sectors of a torn write land?** We allow any of them, and not just the first few. A single sector is written whole or not at all.
+- **Does "each way" cover every combination of faults?** We take it that it doesn't. A failing disk isn't shrunk if its cut has tried one with a stale sector fewer that does the same harm. Nor is one with several tears, if another with the same harm, cut and number of tears in each write has been. So a way that takes several faults may only show once a similar one is mended. The alternative is to shrink every failing disk, which is far too slow for rule 6.
 
 ## Rules that must always hold
 1. The disks that are tried are exactly those that a power cut could leave: the same ones that brute force reaches.
@@ -19,6 +20,7 @@
 - The power is cut once. Loaders only read, so there's no crash during recovery, and no save after it.
 - A late write lands right after the last write that it waits for, even if that one is late too, or vanishes. Writes that wait for the same one keep their order. The order in which a replay's faults are listed makes no difference.
 - A disk is skipped as a duplicate only if it has been tried since the last confirmation, at a cut that was finished. After a confirmation it's tried again, as more is then expected of it.
+- A disk is told by the first cut that leaves it, even if a later cut could leave it by other faults.
 - Duplicates count toward a cut's `--limit`.
 - Two failures are the same "way" if they do the same harm, with the same kinds of fault on the same kinds of write, and the cut follows the same kind of step. The example that's shown has the fewest faults, and then a confirmed save at stake.
 - While the harm stays the same, a timeline prefers a vanished write to a torn one, an earlier cut to a later one, and a reordering to a vanished write. So a tear isn't listed as a way of its own where the cut alone does the same harm.

@@ -36,13 +36,12 @@ pub fn explore(trace: Trace, limit: Int, load: pure fn([Content]) -> Loaded) -> 
 
   confirmed_at = List.filled_by(trace.steps.size + 1, cut => trace.confirmed_save(cut))
   var failing = 0, examples = Map<Way, Failure>()
-  var latest_cut = List.filled(Harm.all.size, -1)  // For each harm, where it was last seen.
   var shrunk = Set<Shape>()
   var search = Search.new(trace, limit)
   while search.next() {
     invariant every _, example in examples { example.is_minimal(trace, load) }
     invariant failing >= 0 and (failing > 0) == (examples.size > 0)
-    invariant if failing == 0 { shrunk.size == 0 and latest_cut.all(cut => cut == -1) }
+    invariant if failing == 0 { shrunk.size == 0 }
     invariant if failing == 0 {
       every visit in search.visits {
         visit.cut <= trace.steps.size
@@ -55,17 +54,13 @@ pub fn explore(trace: Trace, limit: Int, load: pure fn([Content]) -> Loaded) -> 
     harm = load(search.image()).harm(confirmed) else continue
     failing += 1
 
-    // Most failing states only add damage to a simpler one, which has had its own visit. Shrinking
-    // those would be slow and find nothing new, unless they do a harm that this cut hasn't shown.
-    is_new_harm = replace(edit latest_cut[Int(harm)], cut) != cut
-    if not is_new_harm and search.any_nearer(image => load(image).harm(confirmed) is not none) {
-      continue
-    }
+    // Most failing states only add damage to a simpler one that does the same harm, and has had its
+    // own visit. Shrinking those would be slow. The very first is always shrunk.
+    if failing > 1 and search.any_nearer(image => load(image).harm(confirmed) == harm) { continue }
 
     crash = Crash.explaining(trace, cut, search.image())
-    if not shrunk.add(Shape { cut, harm, steps: crash.faults.map(fault => fault.step()) }) {
-      continue
-    }
+    steps = crash.faults.map(fault => fault.step())
+    if steps.size > 1 and not shrunk.add(Shape { cut, harm, steps }) { continue }
 
     failure = shrink.shrink(crash, trace, load)
     edit example = examples.get_or_insert(way_of(failure, trace), failure)
@@ -81,7 +76,8 @@ pub fn explore(trace: Trace, limit: Int, load: pure fn([Content]) -> Loaded) -> 
 }
 
 // A failing state, apart from which sectors of its writes are missing. If two long writes have to
-// tear together, there's a state for each pair of sectors, and it's enough to shrink one of them.
+// tear together, there's a state for each pair of sectors, and only one of them is shrunk. States
+// with a single tear are few, so they're all shrunk.
 data Shape { cut: Size, harm: Harm, steps: List<Size> }
 
 // The best example has the fewest faults, and then a confirmed save at stake. Lower is better.

@@ -101,6 +101,16 @@ test "a tear that only does harm once a later write lands isn't hidden by one th
     == [Crash { cut: 1, faults: [:torn(0, 0)] }, Crash { cut: 2, faults: [:torn(0, 1)] }]
 }
 
+test "a way isn't hidden by a simpler disk that was told with other faults, before a flush" {
+  trace = sketch(3, "1=.b 0=a flush 1=c 0=.. 2=.")
+  findings = explore(trace, no_limit, image => {
+    if spelled(trace, image) is "a.." | "ac." { :jumble } else { :nothing }
+  })
+
+  expect findings.failures.map(failure => failure.crash)
+    == [Crash { cut: 2, faults: [:lost(0)] }, Crash { cut: 6, faults: [:lost(4)] }]
+}
+
 fn explored(session: Session, limit: Int = no_limit) -> Findings {
   explore(session.trace, limit, image => session.load(image))
 }

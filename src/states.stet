@@ -166,9 +166,10 @@ fn is_duplicate(image: [Content], overlaps: [Overlap], finished: [Space]) -> Boo
   overlaps.any(overlap => finished[overlap.earlier].allows_at(overlap.telling, image))
 }
 
-// Says whether the test passes for some state that has one stale sector fewer than this one.
+// Says whether the test passes for some state that has one stale sector fewer than this one, and
+// isn't a duplicate. So that state has been visited at this very cut.
 pub fn Search.any_nearer(edit self, test: fn([Content]) -> Bool) -> Bool {
   claim identical(self, old self)
 
-  @walk.any_nearer(test)
+  @walk.any_nearer(image => not is_duplicate(image, @overlaps, @finished) and test(image))
 }
