@@ -62,6 +62,16 @@ test "a part is never said to come from a save that hadn't begun" {
   expect told(:in_place, 5, [:torn(4, 1)]).contains("- rooms 1-3 from save 2\n")
 }
 
+// A loader that trusts a torn length could return these.
+test "a jumble that isn't the size of a save is told by its size" {
+  playthrough = Playthrough.new(1, 2)
+  opening = "The game loads progress that was never saved:\n"
+  expect jumble_text(playthrough, playthrough.saves[0][..100], 1)
+    == "{opening}  - 100 bytes, where there should be 128\n"
+  expect jumble_text(playthrough, playthrough.saves[0] + playthrough.saves[0], 1)
+    == "{opening}  - 256 bytes, where there should be 128\n"
+}
+
 fn number_in(word: Str) -> Int { word.to_int() else panic("expected a number") }
 
 // Reads "sector 2" or "sectors 1, 2 and 4-6".
