@@ -72,6 +72,20 @@ test "a jumble that isn't the size of a save is told by its size" {
     == "{opening}  - 256 bytes, where there should be 128\n"
 }
 
+test "any bytes that a loader returns can be told, and a wrong size is always named" (
+  bytes: List<u8>,
+) {
+  playthrough = Playthrough.new(2, 2)
+  loaded = bytes + playthrough.saves[1] + playthrough.saves[0]
+  for size in 0..=min(loaded.size, 300) {
+    for saves_begun in 0..=2 {
+      text = jumble_text(playthrough, loaded[..size], saves_begun)
+      expect text.contains("  - {size.with_noun("byte", "bytes")}, where") == (size != 128)
+      expect text.contains("the hero") == (size == 128)
+    }
+  }
+}
+
 fn number_in(word: Str) -> Int { word.to_int() else panic("expected a number") }
 
 // Reads "sector 2" or "sectors 1, 2 and 4-6".
