@@ -17,6 +17,7 @@
 ## Other rules that a user would notice
 - The disk starts blank, so the very first save is explored too. Finding no save is fine until one has been confirmed.
 - Loading a save that was written but not yet confirmed is fine.
+- If a loader returns more or fewer bytes than a save has, that's corrupt progress, and the timeline just gives the size.
 - The power is cut once. Loaders only read, so there's no crash during recovery, and no save after it.
 - A late write lands right after the last write that it waits for, even if that one is late too, or vanishes. Writes that wait for the same one keep their order. The order in which a replay's faults are listed makes no difference.
 - A disk is skipped as a duplicate only if it has been tried since the last confirmation, at a cut that was finished. After a confirmation it's tried again, as more is then expected of it.

@@ -80,6 +80,8 @@ pub fn Playthrough.identify(self, bytes: [u8]) -> Loaded {
 // Returns the save that each of a jumble's sectors came from, if any. A room that was left alone is
 // the same in several saves, and counts toward the latest of those that had begun.
 pub fn Playthrough.sources(self, bytes: [u8], saves_begun: Size) -> List<Size?> {
+  require @saves.all(save => save.size == bytes.size)
+
   var sources = List<Size?>()
   for start in 0..bytes.size by sector_size {
     end = start + sector_size

@@ -88,12 +88,18 @@ fn outcome_text(session: Session, crash: Crash) -> Text {
 }
 
 fn jumble_text(playthrough: Playthrough, bytes: [u8], saves_begun: Size) -> Text {
+  var text = "The game loads progress that was never saved:\n"
+  proper_size = playthrough.saves[0].size
+  if bytes.size != proper_size {
+    size = bytes.size.with_noun("byte", "bytes")
+    return text + "  - {size}, where there should be {proper_size.with_commas()}\n"
+  }
+
   var sectors_by_source = Map<Size?, List<Int>>()
   for sector, source in playthrough.sources(bytes, saves_begun) {
     sectors_by_source.get_or_insert(source, []).push(sector)
   }
 
-  var text = "The game loads progress that was never saved:\n"
   for source, sectors in sectors_by_source {
     origin = if source is some(number) { "from save {number}" } else { "from no save at all" }
     text.add("  - {parts_text(sectors)} {origin}\n")
