@@ -1,5 +1,6 @@
 import ./brute_force { Moves, script, sector_count }
 import ./crash { Fault }
+import ./disk { sector_size }
 import ./plain_disk { chosen_faults, plain_replay }
 import ./routines/catalog { Routine }
 import ./sketches { from_lettered, lettered, lettered_events, sketch }
@@ -31,6 +32,29 @@ test "a timeline goes back to the oldest pending write" {
       6  save 3  confirm to the player
          POWER CUT
     The game loads save 2, though save 3 was confirmed.
+
+    """
+}
+
+// Each save is written and flushed, but only some are confirmed, as with an autosave.
+fn autosaves(are_confirmed: [Bool]) -> Trace {
+  var trace = Trace.new(1)
+  for is_confirmed in are_confirmed {
+    trace.begin_save()
+    trace.write("data", 0, List.filled(sector_size, u8(1)))
+    trace.flush()
+    if is_confirmed { trace.confirm() }
+  }
+
+  trace
+}
+
+test "a timeline shows an earlier save that was never confirmed" {
+  expect steps_text(autosaves([false, true]), Crash { cut: 3 }) == """
+      1  save 1  write data to sector 0  flushed
+      2  save 1  flush
+      3  save 2  write data to sector 0  lands
+         POWER CUT
 
     """
 }
