@@ -35,6 +35,13 @@ fn steps_text(trace: Trace, crash: Crash) -> Text {
 
 // A timeline has the save that was under way, and any earlier one that still has a pending write.
 fn first_step_to_show(trace: Trace, cut: Size) -> Int {
+  require cut <= trace.steps.size
+  claim 0 <= result <= cut
+
+  // What's left out is summed up as "save N is confirmed and flushed", so that has to be all of it.
+  claim every at in 0..result { trace.steps[at].save <= trace.confirmed_save(result) }
+  claim every at in trace.flushed_steps(cut)..result { trace.steps[at].action is not :write(_) }
+
   last = trace.steps[..cut].last() else return 0
   pending = trace.steps[trace.flushed_steps(cut)..cut]
   oldest = pending.first_where(step => step.action is :write(_))?.save else last.save
