@@ -33,7 +33,8 @@ fn steps_text(trace: Trace, crash: Crash) -> Text {
   text + unicode.format_table(rows, []) + "     POWER CUT\n"
 }
 
-// A timeline has the save that was under way, and any earlier one that still has a pending write.
+// A timeline has the save that was under way, and any earlier one that still has a pending write or
+// came after the last to be confirmed.
 fn first_step_to_show(trace: Trace, cut: Size) -> Int {
   require cut <= trace.steps.size
   claim 0 <= result <= cut
@@ -45,7 +46,9 @@ fn first_step_to_show(trace: Trace, cut: Size) -> Int {
   last = trace.steps[..cut].last() else return 0
   pending = trace.steps[trace.flushed_steps(cut)..cut]
   oldest = pending.first_where(step => step.action is :write(_))?.save else last.save
-  trace.steps.count(step => step.save < oldest)
+  settled = trace.steps[..cut].find_where(step => step.save >= oldest) else cut
+  confirmed = trace.confirmed_save(settled)
+  trace.steps[..settled].find_where(step => step.save > confirmed) else settled
 }
 
 fn sectors_of(write: Write) -> Text {
