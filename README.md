@@ -51,15 +51,16 @@ To try a routine of your own, write its `save` and `load` in src/routines/, and 
 ## What's proved
 These hold for runs that end without a panic. A disk is one that a cut *could leave* if each sector holds what it did at the last completed flush, or what a pending write puts there.
 
-- **Safe means safe.** If a routine's verdict is "safe", no crash loses progress, whatever its cut and its faults. `check` only exits with 0 if that's so of every routine that it ran, at the given `--saves` and `--sectors`.
+- **Safe means safe.** If a routine's verdict is "safe", no crash loses progress, whatever its cut and its faults. `check` only exits with 0 if that's so of every routine that it ran, on a game with the given `--saves` and `--sectors`. That the routine is handed each of those saves is only tested.
 - **Failures are real and minimal.** Each failure that's handed to the report can happen, and does the harm that it's labeled with when it's replayed with the routine's loader. Without any one of its faults, it does none. The verdict is "loses progress" exactly if there's such a failure.
 - **No disk is missed.** The search only tries disks that a cut could leave, and tries them all unless it lists that cut as unfinished. It only skips a disk that it has already tried with the same save confirmed. If one of a finished cut's disks loses progress, there's at least one failure to show.
 - **No flush is undone,** on a disk that's tried or one that's replayed. Once a flush has followed a write, its sectors hold that write or a later one, and a fault on it is refused.
 - **Faults do what the table says.** After a replay, each sector holds a pending write that wasn't lost or torn there, or what was flushed if there's none. That write is the last to land: none of the others waits for it, and unless it's late, none is newer. Every disk that a cut could leave is the replay of some crash.
-- **Harm is judged by the trace.** A load is harmless exactly if it's, byte for byte, a save no older than any that was confirmed before the cut, or if it finds nothing and nothing was confirmed. A real save is never called corrupt. The trace records each write's own bytes.
+- **Harm is judged by the trace.** A load is harmless exactly if it's, byte for byte, a save no older than any that was confirmed before the cut, or if it finds nothing and nothing was confirmed. A real save is never called corrupt. The trace records each write's own bytes, and each flush and confirmation as it's made.
+- **A timeline's first step** is early enough: the steps before it have no pending write, and belong to no save after the last that they confirm.
 - **The exit code** for a set of verdicts is 0 if all are safe, 1 if any loses progress, and otherwise 3.
 
-The proofs start at the recorded trace and the loader's answer, and stop at the findings that the report is written from. They don't cover the routines, reading a disk's bytes, the command line or any printed text.
+The proofs start at the recorded trace and the loader's answer, and stop at the findings that the report is written from. They don't cover the routines, reading a disk's bytes, the command line or the wording of any printed text.
 
 ## What's only tested
 - The disks that a cut could leave are those that brute force reaches, by trying every order and every tear. That's compared on generated traces of three and six sectors, on every trace of four steps from a small set, and on each routine's own trace for small games.

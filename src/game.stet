@@ -23,6 +23,9 @@ pub type Playthrough { pub readonly saves: List<List<u8>> }
   claim every at, save in @saves { save.le32(number_at) is some(number) and number == at + 1 }
 
 pub fn Playthrough.new(save_count: SaveCount, sector_count: SectorCount) -> Playthrough {
+  claim result.saves.size == save_count
+  claim every save in result.saves { save.size == sector_count * sector_size }
+
   var world = List.filled(sector_count * sector_size, u8(0)), saves = List<List<u8>>()
   for room in 1..sector_count { set_sector(edit world, room, 1, chest_gold) }
   for number in 1..=save_count {

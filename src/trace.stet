@@ -32,7 +32,11 @@ pub type Trace {
 
 pub fn Trace.new(sector_count: Size) -> Trace { Trace { sector_count, pool: Pool.new() } }
 
-pub fn Trace.begin_save(edit self) { @current_save += 1 }
+pub fn Trace.begin_save(edit self) {
+  claim @current_save == old @current_save + 1 and @steps == old @steps
+
+  @current_save += 1
+}
 
 pub fn Trace.write(edit self, label: Str, first: Size, bytes: [u8]) {
   require bytes.size > 0, bytes.size % sector_size == 0
@@ -52,9 +56,17 @@ pub fn Trace.write(edit self, label: Str, first: Size, bytes: [u8]) {
   @record(:write(Write { label, first, contents }))
 }
 
-pub fn Trace.flush(edit self) { @record(:flush) }
+pub fn Trace.flush(edit self) {
+  claim @steps == old @steps + [Step { save: old @current_save, action: :flush }]
 
-pub fn Trace.confirm(edit self) { @record(:confirm) }
+  @record(:flush)
+}
+
+pub fn Trace.confirm(edit self) {
+  claim @steps == old @steps + [Step { save: old @current_save, action: :confirm }]
+
+  @record(:confirm)
+}
 
 fn Trace.record(edit self, take action: Action) {
   proved require if action is :write(write) { write.first + write.contents.size <= @sector_count }
