@@ -41,7 +41,7 @@ Run that replay to see it again, or take out a fault and watch the save survive:
 
 Each pending sector about doubles a cut's states. Past the limit, `check` tries those with the fewest stale sectors, and names the save as unfinished.
 
-The exit code is 0 if no progress is lost, 1 if some is, 2 for a bad command line or a fault that can't happen, and 3 if no failure was found but a save is unfinished.
+The exit code is 0 if no progress is lost, 1 if some is, 2 for a bad command line or a fault that can't happen, and 3 if no failure was found but a save is unfinished. It's 74 if the output couldn't be written, and 141 if its pipe was closed.
 
 ## How it works
 Pending writes can vanish, tear and land in any order, so each sector independently ends up with its flushed bytes or those of one pending write. src/walk.stet goes through those combinations by changing one entry at a time in a table over shared sector contents. A duplicate is recognized by asking whether an earlier cut could leave the same disk, so no state is stored or hashed, and memory doesn't grow with their number.
@@ -72,7 +72,7 @@ The proofs start at the recorded trace and the loader's answer, and stop at the 
 - Following a timeline by hand leaves the disk that was replayed, and its last lines say what the game loads from that.
 - The report gives each routine's verdict, tells each failure, and names just the saves that are too large.
 - Each replay command in the report prints the timeline above it and exits with 1, and loses no progress with any one fault taken out.
-- The sound routines are safe, and each broken one does the harm that's expected.
+- The sound routines are safe, and each broken one does the harm that's expected. Large games can't be finished, so there `slots` and `mirror` rest on a checksum of 96 bits.
 - The built program's speed (test/speed.sh).
 
 At run time, every replay checks that its faults can happen, and the shrinker checks that the crash it's given loses progress.

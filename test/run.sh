@@ -27,5 +27,9 @@ expect_text out 'The game loads save 1, though save 2 was confirmed.'
 expect_exit 2 "$PROGRAM" replay slots 5 lost:4
 expect_text err 'it would undo a completed flush'
 
+# A report that was lost isn't taken for a verdict.
+expect_exit 74 sh -c '"$PROGRAM" check slots > /dev/full'
+expect_text err 'the output is incomplete'
+
 expect_exit 0 "$PROGRAM" --help
 expect_text out usage
