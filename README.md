@@ -66,7 +66,7 @@ The proofs start at the recorded trace and the loader's answer, and stop at the 
 - The disks that a cut could leave are those that brute force reaches, by trying every order and every tear. That's compared on generated traces of three and six sectors, on every trace of four steps from a small set, and on each routine's own trace for small games.
 - The search ends, tries no disk twice between confirmations unless a cut was unfinished, and lists just the cuts that are over the limit. The proofs would let it give up on any cut, as long as it said so.
 - The counts of disks that were tried, failed and skipped.
-- Whatever the routine, each way that takes one lost write or one torn sector is reported. The proofs only promise one failure.
+- Whatever the routine, each way that takes one lost write or one torn sector is reported, if its cut is finished and its disk isn't a duplicate. The proofs only promise one failure.
 - Only the simplest failing disks are shrunk, so a way that takes several faults can be hidden by another with the same harm. For the routines here, on small games, shrinking them all finds no other way.
 - A replay agrees with a plain model of a disk, with many faults at once, and accepts just the faults that the model does. That settles the order of several late writes, which the proof leaves partly open.
 - Following a timeline by hand leaves the disk that was replayed, and its last lines say what the game loads from that.
