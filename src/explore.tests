@@ -1,6 +1,6 @@
 import ./brute_force { Moves, disks_to_try, events_of, script, sector_count }
 import ./plain_disk { plain_replay, possible_faults }
-import ./routines/catalog { Routine }
+import ./routines/catalog { BuiltIn }
 import ./session { Session }
 import ./sketches { arbitrary_loader, each_state, from_lettered, lettered_events, sketch, spelled }
 
@@ -116,7 +116,7 @@ fn explored(session: Session, limit: Int = no_limit) -> Findings {
 }
 
 // Worked out by hand from what each routine does.
-table expected_harms(routine: Routine) -> List<Harm> {
+table expected_harms(routine: BuiltIn) -> List<Harm> {
   :in_place             => [:corrupt]
   :in_place_checked     => [:wiped]
   :slots                => []
@@ -132,15 +132,15 @@ table expected_harms(routine: Routine) -> List<Harm> {
 }
 
 test "the sound routines are safe, and the broken ones do the harm that's expected" {
-  routine = each(Routine.all)
-  findings = explored(Session.new(routine, 3, each(2, 3)))
+  routine = each(BuiltIn.all)
+  findings = explored(Session.new(:built_in(routine), 3, each(2, 3)))
   harms = Harm.all.filter(harm => findings.failures.any(failure => failure.harm == harm))
   expect harms == expected_harms(routine)
   expect findings.verdict() == if harms.is_empty() { Verdict.safe } else { Verdict.loses_progress }
 }
 
 test "each routine fails on as many disks as it does under brute force" {
-  session = Session.new(each(Routine.all), 3, 2)
+  session = Session.new(:built_in(each(BuiltIn.all)), 3, 2)
   events = lettered_events(session.trace)
   (disks, _) = disks_to_try(session.trace.sector_count, events)
   failing = disks.count(((cut, letters)) => {
@@ -154,7 +154,7 @@ test "each routine fails on as many disks as it does under brute force" {
 }
 
 test "each routine's failures replay, and need each of their faults" {
-  session = Session.new(each(Routine.all), 4, 2)
+  session = Session.new(:built_in(each(BuiltIn.all)), 4, 2)
   for failure in explored(session, each(5, no_limit)).failures {
     crash = failure.crash
     confirmed = session.trace.confirmed_save(crash.cut)
@@ -166,30 +166,31 @@ test "each routine's failures replay, and need each of their faults" {
 }
 
 test "failures that differ only in their save or their sector are one way" {
-  findings = explored(Session.new(:slots_no_fallback, 5, 4))
+  findings = explored(Session.new(:built_in(:slots_no_fallback), 5, 4))
   expect findings.failing > 50
   expect findings.failures
     == [Failure { crash: Crash { cut: 4, faults: [:torn(3, 6)] }, harm: :wiped }]
 }
 
 test "a sound routine isn't called safe if states were left out" {
-  session = Session.new(:slots, 2, 3)
+  session = Session.new(:built_in(:slots), 2, 3)
   expect explored(session, 15).verdict() == :unfinished
   expect explored(session, 16).verdict() == :safe
 }
 
 test "a mirror with no barrier only fails if both copies tear" {
-  [failure] = explored(Session.new(:mirror_no_barrier, 2, 3)).failures else panic("one way")
+  [failure] =
+    explored(Session.new(:built_in(:mirror_no_barrier), 2, 3)).failures else panic("one way")
   expect failure.crash == Crash { cut: 6, faults: [:torn(4, 0), :torn(5, 4)] }
 }
 
 test "a journal that's cleared lazily only fails in the save after" {
-  expect explored(Session.new(:journal_lazy_clear, 1, 3)).verdict() == :safe
-  expect explored(Session.new(:journal_lazy_clear, 2, 3)).verdict() == :loses_progress
+  expect explored(Session.new(:built_in(:journal_lazy_clear), 1, 3)).verdict() == :safe
+  expect explored(Session.new(:built_in(:journal_lazy_clear), 2, 3)).verdict() == :loses_progress
 }
 
 test "for these routines, shrinking every failing state finds no other way" {
-  session = Session.new(each(Routine.all), 3, each(2, 3))
+  session = Session.new(:built_in(each(BuiltIn.all)), 3, each(2, 3))
   trace = session.trace
   var ways = Set<Way>()
   _ = each_state(trace, no_limit, (cut, edit search) => {

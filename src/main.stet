@@ -10,7 +10,7 @@ import ./explore { Verdict }
 import ./game { SaveCount, SectorCount }
 import ./notation
 import ./report
-import ./routines/catalog { Routine }
+import ./routines/catalog { BuiltIn }
 import ./session { Session }
 import ./shrink
 import ./timeline
@@ -25,9 +25,9 @@ data Options {
 
 type Command =
   // explore the named routines, or all of them
-  | check(routines: List<Routine>, CheckOptions)
+  | check(routines: List<BuiltIn>, CheckOptions)
   // cut the power after step CUT, with faults like lost:4, torn:4:9 or late:1:5
-  | replay(routine: Routine, cut: Size, faults: List<Text>)
+  | replay(routine: BuiltIn, cut: Size, faults: List<Text>)
   // list the save routines
   | list
 
@@ -48,15 +48,15 @@ const lost_progress_code: u8 = 1
 const bad_input_code: u8 = 2
 const unfinished_code: u8 = 3
 
-fn check(routines: [Routine], options: Options, limit: Limit) -> Answer {
+fn check(routines: [BuiltIn], options: Options, limit: Limit) -> Answer {
   claim if result.exit_code == 0 {
     every routine in routines {
-      survives_every_crash(Session.new(routine, options.saves, options.sectors))
+      survives_every_crash(Session.new(:built_in(routine), options.saves, options.sectors))
     }
   }
 
   results = parallel.map(routines, routine => {
-    Checked.new(Session.new(routine, options.saves, options.sectors), limit)
+    Checked.new(Session.new(:built_in(routine), options.saves, options.sectors), limit)
   })
 
   Answer {
@@ -77,7 +77,7 @@ fn exit_code_for(verdicts: [Verdict]) -> u8 {
 }
 
 fn list() -> Answer {
-  rows: List<List<Text>> = Routine.all.map(routine => [routine.title(), routine.summary])
+  rows: List<List<Text>> = BuiltIn.all.map(routine => [routine.title(), routine.summary])
   Answer { text: unicode.format_table(rows, []), exit_code: 0 }
 }
 
@@ -111,10 +111,10 @@ fn replay(session: Session, cut: Size, words: [Text]) -> Answer {
 fn run(options: Options) -> Answer {
   match options.command {
     :check(named, CheckOptions { limit }) =>
-      check(if named.is_empty() { Routine.all } else { named }, options, limit)
+      check(if named.is_empty() { BuiltIn.all } else { named }, options, limit)
     :list => list()
     :replay(routine, cut, faults) =>
-      replay(Session.new(routine, options.saves, options.sectors), cut, faults)
+      replay(Session.new(:built_in(routine), options.saves, options.sectors), cut, faults)
   }
 }
 

@@ -6,7 +6,7 @@ fn with_tool(scene: fn()) { scenarios.run(main, autostart: false, scene) }
 test "list names every routine" with scenarios {
   with_tool(() => {
     names = run_command("list").stdout.lines().map(line => "{line.cut(' ').0}")
-    expect names == Routine.all.map(routine => routine.title())
+    expect names == BuiltIn.all.map(routine => routine.title())
   })
 }
 
@@ -132,7 +132,7 @@ test "with no routine named, it checks them all and sums them up" with scenarios
   with_tool(() => {
     result = run_command("check --sectors 2")
     expect result.exit_code == 1
-    expect result.stdout.lines().count(line => line.starts_with("== ")) == Routine.all.size + 1
+    expect result.stdout.lines().count(line => line.starts_with("== ")) == BuiltIn.all.size + 1
     expect result.stdout.contains("== Summary\n")
   })
 }

@@ -18,7 +18,8 @@ pub fn write(results: [Checked], limit: Int) -> Text {
 fn section(checked: Checked, limit: Int) -> Text {
   Checked { session, findings } = checked
   coverage = findings.coverage
-  var text = "== {session.routine.title()}: {headline(findings)}\n{session.routine.summary}.\n"
+  var text = "== {session.routine.title()}: {headline(findings)}\n"
+  text.add("{session.routine.summary(session.game.saves.size)}.\n")
   text.add(
     "Disks: {coverage.visited.with_commas()} tried, {findings.failing.with_commas()} failed, "
   )

@@ -1,14 +1,14 @@
 import ./brute_force { brute_force }
-import ./routines/catalog { Routine }
+import ./routines/catalog { BuiltIn }
 import ./sketches { lettered_events }
 
 type SmallLimit = Int where 1 <= it <= 80
 
 test "the report names just the saves that brute force finds too large, and tells each failure" (
-  routine: Routine,
+  routine: BuiltIn,
   limit: SmallLimit,
 ) {
-  checked = Checked.new(Session.new(routine, 3, 2), limit)
+  checked = Checked.new(Session.new(:built_in(routine), 3, 2), limit)
   trace = checked.session.trace
   events = lettered_events(trace)
 
@@ -41,14 +41,14 @@ test "the report names just the saves that brute force finds too large, and tell
 }
 
 test "the summary gives each routine the verdict of its own section" {
-  results = Routine.all.map(routine => Checked.new(Session.new(routine, 2, 2), 8))
+  results = BuiltIn.all.map(routine => Checked.new(Session.new(:built_in(routine), 2, 2), 8))
   (sections, some(table)) = write(results, 8).cut_text("== Summary\n") else panic("a summary")
   headings = sections.lines().filter_map(line => line.strip_prefix("== "))
   rows = table.lines()[1..]
-  expect headings.size == Routine.all.size and rows.size == Routine.all.size
+  expect headings.size == BuiltIn.all.size and rows.size == BuiltIn.all.size
   for at, heading in headings {
     (title, some(verdict)) = heading.cut_text(": ") else panic("a heading has a verdict")
-    expect title == Routine.all[at].title()
+    expect title == BuiltIn.all[at].title()
     expect rows[at].starts_with("{title} ") and rows[at].ends_with("  {verdict}")
   }
 }

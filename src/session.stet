@@ -1,7 +1,7 @@
 // One routine's run over a playthrough: what it did to the disk, and how it reads a disk back.
 import ./disk { Content, sector_size }
 import ./game { Loaded, Playthrough, SaveCount, SectorCount }
-import ./routines/catalog { Routine }
+import ./routines/routine { Routine }
 import ./trace { Trace }
 
 pub type Session {
@@ -11,13 +11,17 @@ pub type Session {
   pub readonly trace: Trace,
 }
 
-pub fn Session.new(routine: Routine, save_count: SaveCount, game_sectors: SectorCount) -> Session {
+pub fn Session.new(
+  take routine: Routine,
+  save_count: SaveCount,
+  game_sectors: SectorCount,
+) -> Session {
   claim result.routine == routine and result.game_sectors == game_sectors
   claim result.game.saves.size == save_count
   claim every save in result.game.saves { save.size == game_sectors * sector_size }
 
   game = Playthrough.new(save_count, game_sectors)
-  var trace = Trace.new(catalog.disk_sectors(game_sectors))
+  var trace = Trace.new(routine.disk_sectors(game_sectors))
   for at, bytes in game.saves {
     trace.begin_save()
     routine.save(edit trace, at + 1, bytes)

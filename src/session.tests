@@ -1,12 +1,13 @@
 import ./crash { Crash, Fault }
+import ./routines/catalog { BuiltIn }
 
 // Even the broken routines look fine until the power fails.
 test "with no power cut, each save is confirmed and loads back" (
   saves: SaveCount,
   sectors: SectorCount,
 ) {
-  for routine in Routine.all {
-    session = Session.new(routine, saves, sectors)
+  for routine in BuiltIn.all {
+    session = Session.new(:built_in(routine), saves, sectors)
     trace = session.trace
     expect session.load(trace.image_after(0)) == :nothing
     expect trace.confirmed_save(trace.steps.size) == saves
@@ -17,8 +18,8 @@ test "with no power cut, each save is confirmed and loads back" (
   }
 }
 
-fn load_after(routine: Routine, cut: Size, faults: [Fault]) -> Loaded {
-  session = Session.new(routine, 3, 4)
+fn load_after(routine: BuiltIn, cut: Size, faults: [Fault]) -> Loaded {
+  session = Session.new(:built_in(routine), 3, 4)
   session.load(Crash { cut, faults }.replay(session.trace))
 }
 
@@ -35,7 +36,7 @@ test "a torn slot leaves the other one, if the loader looks there" {
 
 // These tears leave the game's CRC-32C as it should be.
 test "a large game that tears in many places isn't taken for whole" {
-  session = Session.new(each(Routine.slots, Routine.mirror), 1, 29)
+  session = Session.new(:built_in(each(BuiltIn.slots, BuiltIn.mirror)), 1, 29)
   sectors: List<Size> = [1, 2, 3, 4, 8, 9, 14, 17, 20, 21, 22, 24, 25, 26, 29]
   crash = Crash { cut: 1, faults: sectors.map(sector => Fault.torn(0, sector)) }
   expect session.load(crash.replay(session.trace)) == :nothing

@@ -3,7 +3,7 @@ import ./brute_force {
   script_of, sector_count, wide_events_of, wide_sector_count,
 }
 import ./crash { Crash }
-import ./routines/catalog { Routine }
+import ./routines/catalog { BuiltIn }
 import ./session { Session }
 import ./sketches { each_state, lettered, lettered_events, sketch, spelled }
 
@@ -38,7 +38,7 @@ test "it does on a wider disk too" (moves: WideMoves) {
 
 test "and on each routine's own trace" {
   (saves, sectors) = each((4, 2), (3, 3))
-  trace = Session.new(each(Routine.all), saves, sectors).trace
+  trace = Session.new(:built_in(each(BuiltIn.all)), saves, sectors).trace
   var seen = List<(Int, Text)>()
   coverage = each_state(trace, no_limit, (cut, edit search) => {
     seen.push((cut, lettered(search.image())))

@@ -2,11 +2,11 @@ import ./brute_force { Moves, script, sector_count }
 import ./crash { Fault }
 import ./disk { sector_size }
 import ./plain_disk { chosen_faults, plain_replay }
-import ./routines/catalog { Routine }
+import ./routines/catalog { BuiltIn }
 import ./sketches { from_lettered, lettered, lettered_events, sketch }
 
-fn told(routine: Routine, cut: Size, faults: [Fault]) -> Text {
-  tell(Session.new(routine, 3, 4), Crash { cut, faults })
+fn told(routine: BuiltIn, cut: Size, faults: [Fault]) -> Text {
+  tell(Session.new(:built_in(routine), 3, 4), Crash { cut, faults })
 }
 
 test "a jumble is told by where its parts came from" {
@@ -193,10 +193,10 @@ test "following a timeline by hand leaves the disk that was replayed" (
 }
 
 test "so does a routine's, and it ends with what the game loads from that disk" (
-  routine: Routine,
+  routine: BuiltIn,
   choices: List<u8>,
 ) {
-  session = Session.new(routine, 4, 3)
+  session = Session.new(:built_in(routine), 4, 3)
   trace = session.trace
   for cut in 0..=trace.steps.size {
     events = lettered_events(trace)[..cut]

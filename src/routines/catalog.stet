@@ -1,5 +1,4 @@
-// The save routines that can be explored. To add one, give it a row here, and an arm in `save` and
-// in `load`.
+// The built-in save routines. To add one, give it a row here, and an arm in `save` and in `load`.
 import /src/disk { Disk }
 import /src/game { SectorCount }
 import /src/trace { Trace }
@@ -8,7 +7,7 @@ import ./journal
 import ./mirror
 import ./slots
 
-pub table Routine      | summary: Str {
+pub table BuiltIn      | summary: Str {
   in_place             | "Overwrites the only save, and trusts what it finds there"
   in_place_checked     | "Overwrites the only save, and checks its checksum"
   slots                | "Alternates between two slots, and loads the newest whole one"
@@ -24,12 +23,12 @@ pub table Routine      | summary: Str {
 }
 
 // Returns the name that's used on the command line.
-pub fn Routine.title(self) -> Text { @name.replace("_", "-") }
+pub fn BuiltIn.title(self) -> Text { @name.replace("_", "-") }
 
 // Every routine fits in two copies of the game, with a header sector for each.
 pub fn disk_sectors(game_sectors: SectorCount) -> Size { 2 * (1 + game_sectors) }
 
-pub fn Routine.save(self, edit trace: Trace, number: Size, game: [u8]) {
+pub fn BuiltIn.save(self, edit trace: Trace, number: Size, game: [u8]) {
   match self {
     :in_place | :in_place_checked => in_place.save(edit trace, number, game)
     :slots | :slots_no_fallback => slots.save(edit trace, number, game, :before_confirming)
@@ -45,7 +44,7 @@ pub fn Routine.save(self, edit trace: Trace, number: Size, game: [u8]) {
 }
 
 // Returns the game's bytes, or none if the loader finds no save.
-pub fn Routine.load(self, disk: Disk, game_sectors: SectorCount) -> List<u8>? {
+pub fn BuiltIn.load(self, disk: Disk, game_sectors: SectorCount) -> List<u8>? {
   match self {
     :in_place => in_place.load_unchecked(disk, game_sectors)
     :in_place_checked => in_place.load_checked(disk, game_sectors)

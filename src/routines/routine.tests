@@ -1,0 +1,69 @@
+import /src/checked { Checked }
+import /src/explore { Findings }
+import /src/session { Session }
+import ./plan_text
+
+// Here a semicolon stands for a line break.
+fn from_text(lines: Str) -> Routine {
+  :file("my.routine", plan_text.parse(lines.replace(";", "\n")))
+}
+
+test "a file gets one more save than it has lists, and at least 3" {
+  (lists, saves) = each((1, 3), (2, 3), (3, 4), (8, 9))
+  expect from_text("copy a;{"save;confirm;".repeat(lists)}load whole a").default_saves() == saves
+}
+
+fn in_place_text(how: Str) -> Text {
+  "copy a;save;write a data as game data;write a header as header;flush;confirm;load {how} a"
+}
+
+fn slots_text(ending: Str, how: Str) -> Text {
+  "copy a;copy b;save;write a as slot;{ending};save;write b as slot;{ending};load {how} a b"
+}
+
+fn mirror_text(barrier: Str) -> Text {
+  "copy a;copy b;save;write a as main copy;{barrier};write b as backup;flush;confirm;"
+    + "load whole a;load whole b"
+}
+
+fn journal_text(before_commit: Str, before_clear: Str, after_clear: Str) -> Text {
+  "copy home;copy log;save;write log data;{before_commit};write log header;flush;"
+    + "write home;{before_clear};write log blank;{after_clear};confirm;"
+    + "load unchecked log;load unchecked home"
+}
+
+table text_of(routine: BuiltIn) -> Text {
+  :in_place             => in_place_text("unchecked")
+  :in_place_checked     => in_place_text("whole")
+  :slots                => slots_text("flush;confirm", "whole")
+  :slots_early_confirm  => slots_text("confirm;flush", "whole")
+  :slots_no_fallback    => slots_text("flush;confirm", "newest")
+  :slots_no_flush       => slots_text("confirm", "whole")
+  :mirror               => mirror_text("flush")
+  :mirror_no_barrier    => mirror_text("")
+  :journal              => journal_text("flush", "flush", "flush")
+  :journal_early_commit => journal_text("", "flush", "flush")
+  :journal_early_clear  => journal_text("flush", "", "flush")
+  :journal_lazy_clear   => journal_text("flush", "flush", "")
+}
+
+fn findings_of(routine: Routine, saves: SaveCount, sectors: SectorCount, limit: Int) -> Findings {
+  Checked.new(Session.new(routine, saves, sectors), limit).findings
+}
+
+test "a file that does what a built-in routine does gets the same counts, verdict and failures" {
+  built_in = each(BuiltIn.all.filter(routine => not routine.name.starts_with("journal")))
+  (saves, sectors, limit) = each((1, 2, 1000), (3, 2, 1000), (2, 3, 1000), (5, 4, 20))
+  expect findings_of(from_text(text_of(built_in)), saves, sectors, limit)
+    == findings_of(:built_in(built_in), saves, sectors, limit)
+}
+
+// A file's headers change with each save, where a built-in journal's markers don't.
+test "a file that journals gets the same verdict, and the same counts for the first save" {
+  built_in = each(BuiltIn.all.filter(routine => routine.name.starts_with("journal")))
+  saves: SaveCount = each(1, 2, 3)
+  found = findings_of(from_text(text_of(built_in)), saves, 2, 1000)
+  expected = findings_of(:built_in(built_in), saves, 2, 1000)
+  expect found.verdict() == expected.verdict()
+  if saves == 1 { expect found == expected }
+}
