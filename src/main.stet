@@ -11,6 +11,8 @@ import ./game { SaveCount, SectorCount }
 import ./notation
 import ./report
 import ./routines/catalog { BuiltIn }
+import ./routines/plan_text
+import ./routines/routine { Routine }
 import ./session { Session }
 import ./shrink
 import ./timeline
@@ -18,16 +20,17 @@ import ./timeline
 // Tries the disk states that a power cut could leave during a game save, and shows each way that
 // progress gets lost.
 data Options {
-  saves: SaveCount = 3,      // how many times the game is saved
+  // how many times the game is saved (3 by default, or one more than a file's lists if that's more)
+  saves: SaveCount?,
   sectors: SectorCount = 6,  // how many sectors the game's data fills
   command: Command,
 }
 
 type Command =
-  // explore the named routines, or all of them
-  | check(routines: List<BuiltIn>, CheckOptions)
+  // explore the named routines and .routine files, or all the built-in routines
+  | check(routines: List<cli.Setting>, CheckOptions)
   // cut the power after step CUT, with faults like lost:4, torn:4:9 or late:1:5
-  | replay(routine: BuiltIn, cut: Size, faults: List<Text>)
+  | replay(routine: cli.Setting, cut: Size, faults: List<Text>)
   // list the save routines
   | list
 
@@ -42,23 +45,48 @@ Options is cli.Cli { command as "COMMAND" }
 // What to print, and the code to exit with.
 data Answer { text: Text, exit_code: u8 }
 
-type BadReplay { message: Text }
+type BadInput { message: Text }
 
 const lost_progress_code: u8 = 1
 const bad_input_code: u8 = 2
 const unfinished_code: u8 = 3
 
-fn check(routines: [BuiltIn], options: Options, limit: Limit) -> Answer {
+// A word that ends in .routine is a file's path, and any other names a built-in routine.
+fn routine_named(word: cli.Setting) -> Routine {
+  name = word.text()
+  if name.ends_with(".routine") { return read_routine("{word.setting()}", name) }
+  built_in = BuiltIn.from_name(name.replace("-", "_")) else {
+    names = BuiltIn.all.map(routine => routine.title()).join(", ")
+    fail BadInput { message: "a routine has to be one of {names}, or a path that ends in .routine" }
+  }
+
+  :built_in(built_in)
+}
+
+fn read_routine(path: Path, name: Str) -> Routine {
+  text = io.read(path) catch e { fail BadInput { message: e.unquoted() } }
+  plan = plan_text.parse(text) catch e {
+    place = if e.line is some(line) { "{name}:{line}" } else { "{name}" }
+    fail BadInput { message: "{place}: {e.reason}" }
+  }
+
+  :file(name, plan)
+}
+
+fn session_for(routine: Routine, options: Options) -> Session {
+  Session.new(routine, options.saves else routine.default_saves(), options.sectors)
+}
+
+fn check(routines: [Routine], options: Options, limit: Limit) -> Answer {
   claim if result.exit_code == 0 {
     every routine in routines {
-      survives_every_crash(Session.new(:built_in(routine), options.saves, options.sectors))
+      survives_every_crash(
+        Session.new(routine, options.saves else routine.default_saves(), options.sectors)
+      )
     }
   }
 
-  results = parallel.map(routines, routine => {
-    Checked.new(Session.new(:built_in(routine), options.saves, options.sectors), limit)
-  })
-
+  results = parallel.map(routines, routine => Checked.new(session_for(routine, options), limit))
   Answer {
     text: report.write(results, limit),
     exit_code: exit_code_for(results.map(checked => checked.findings.verdict())),
@@ -84,17 +112,17 @@ fn list() -> Answer {
 fn replay(session: Session, cut: Size, words: [Text]) -> Answer {
   trace = session.trace
   if cut > trace.steps.size {
-    fail BadReplay { message: "there's no step {cut}, as the last is {trace.steps.size}" }
+    fail BadInput { message: "there's no step {cut}, as the last is {trace.steps.size}" }
   }
 
   var faults = List<Fault>()
   for word in words {
-    fault = notation.parse_fault(word) else fail BadReplay {
+    fault = notation.parse_fault(word) else fail BadInput {
       message: "{word}: a fault is lost:STEP, torn:STEP:SECTOR or late:STEP:LATER_STEP",
     }
 
     if fault.why_impossible(trace, cut) is some(reason) {
-      fail BadReplay { message: "{word} can't happen: {reason.message}" }
+      fail BadInput { message: "{word} can't happen: {reason.message}" }
     }
 
     faults.push_unique(fault)
@@ -110,11 +138,17 @@ fn replay(session: Session, cut: Size, words: [Text]) -> Answer {
 
 fn run(options: Options) -> Answer {
   match options.command {
-    :check(named, CheckOptions { limit }) =>
-      check(if named.is_empty() { BuiltIn.all } else { named }, options, limit)
+    :check(words, CheckOptions { limit }) => {
+      routines = if words.is_empty() {
+        BuiltIn.all.map(routine => Routine.built_in(routine))
+      } else {
+        words.map(word => routine_named(word))
+      }
+
+      check(routines, options, limit)
+    }
     :list => list()
-    :replay(routine, cut, faults) =>
-      replay(Session.new(:built_in(routine), options.saves, options.sectors), cut, faults)
+    :replay(word, cut, faults) => replay(session_for(routine_named(word), options), cut, faults)
   }
 }
 

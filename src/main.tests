@@ -1,5 +1,5 @@
 // These tests run the real main on a simulated machine.
-import server/scenarios { CommandResult, run_command }
+import server/scenarios { CommandResult, run_command, write_file }
 
 fn with_tool(scene: fn()) { scenarios.run(main, autostart: false, scene) }
 
@@ -153,5 +153,282 @@ test "each printed replay fails as told, and is fine without any one of its faul
         expect run_command(command.replace(" {fault} ", " ")).exit_code == 0
       }
     }
+  })
+}
+
+test "a sound file is reported as safe" with scenarios {
+  with_tool(() => {
+    write_file(
+      "rename.routine",
+      """
+        # Write a spare copy, and then switch to it, as a rename does.
+        copy a
+        copy b
+        pointer current
+
+        save
+          write a
+          flush
+          write current -> a
+          flush
+          confirm
+        save
+          write b
+          flush
+          write current -> b
+          flush
+          confirm
+
+        load unchecked current
+        """,
+    )
+    expect run_command("check rename.routine") == CommandResult {
+      stdout: """
+        == rename.routine: safe
+        From a file, over 3 saves.
+        Disks: 388 tried, 0 failed, 12 skipped as duplicates.
+
+        """,
+    }
+  })
+}
+
+test "a file's writes that are called the same are one kind" with scenarios {
+  with_tool(() => {
+    write_file(
+      "hasty.routine",
+      """
+        copy a
+        copy b
+        pointer current
+        save
+          write a as spare copy
+          write current -> a as pointer  # no flush before this
+          flush
+          confirm
+        save
+          write b as spare copy
+          write current -> b as pointer
+          flush
+          confirm
+        load whole current
+        """,
+    )
+    expect run_command("check hasty.routine --sectors 2") == CommandResult {
+      exit_code: 1,
+      stdout: """
+        == hasty.routine: LOSES PROGRESS in 3 ways
+        From a file, over 3 saves.
+        Disks: 49 tried, 14 failed, 30 skipped as duplicates.
+
+          1. All progress is gone
+             ...  save 1 is confirmed and flushed
+               5  save 2  write spare copy to sectors 3-5  VANISHES
+               6  save 2  write pointer to sector 6        lands
+                  POWER CUT
+             The game finds no save, though save 1 was confirmed.
+             Replay: crash-explorer replay hasty.routine 6 lost:5 --saves 3 --sectors 2
+
+          2. All progress is gone
+             ...  save 2 is confirmed and flushed
+               9  save 3  write spare copy to sectors 0-2  TEARS, losing sector 0
+              10  save 3  write pointer to sector 6        lands
+                  POWER CUT
+             The game finds no save, though save 2 was confirmed.
+             Replay: crash-explorer replay hasty.routine 10 torn:9:0 --saves 3 --sectors 2
+
+          3. A confirmed save is rolled back
+             ...  save 2 is confirmed and flushed
+               9  save 3  write spare copy to sectors 0-2  VANISHES
+              10  save 3  write pointer to sector 6        lands
+                  POWER CUT
+             The game loads save 1, though save 2 was confirmed.
+             Replay: crash-explorer replay hasty.routine 10 lost:9 --saves 3 --sectors 2
+
+        """,
+    }
+  })
+}
+
+test "a file gets enough saves for a bug in going round to show" with scenarios {
+  with_tool(() => {
+    write_file(
+      "ring.routine",
+      """
+        copy a
+        copy b
+        copy c
+        save
+          write a
+          flush
+          confirm
+        save
+          write b
+          flush
+          confirm
+        save
+          write c
+          flush
+          confirm
+        load whole c
+        load whole b
+        load whole a
+        """,
+    )
+    expect run_command("check ring.routine --sectors 2") == CommandResult {
+      exit_code: 1,
+      stdout: """
+        == ring.routine: LOSES PROGRESS in 1 way
+        From a file, over 4 saves.
+        Disks: 33 tried, 1 failed, 8 skipped as duplicates.
+
+          1. A confirmed save is rolled back
+             ...  save 3 is confirmed and flushed
+              10  save 4  write a to sectors 0-2  flushed
+              11  save 4  flush
+              12  save 4  confirm to the player
+                  POWER CUT
+             The game loads save 3, though save 4 was confirmed.
+             Replay: crash-explorer replay ring.routine 12 --saves 4 --sectors 2
+
+        """,
+    }
+  })
+}
+
+test "a file can be replayed" with scenarios {
+  with_tool(() => {
+    write_file(
+      "log.routine",
+      """
+        copy home
+        copy log
+        save
+          write log data
+          flush
+          write log header
+          flush
+          write home
+          flush
+          write log blank
+          confirm
+        load unchecked log
+        load unchecked home
+        """,
+    )
+    expect run_command("replay log.routine 9 lost:7 torn:9:8") == CommandResult {
+      exit_code: 1,
+      stdout: """
+          1  save 1  write log data to sectors 8-13  flushed
+          2  save 1  flush
+          3  save 1  write log header to sector 7    flushed
+          4  save 1  flush
+          5  save 1  write home to sectors 0-6       flushed
+          6  save 1  flush
+          7  save 1  write log blank to sector 7     VANISHES
+          8  save 1  confirm to the player
+          9  save 2  write log data to sectors 8-13  TEARS, losing sector 8
+             POWER CUT
+        The game loads progress that was never saved:
+          - the hero from save 1
+          - rooms 1-5 from save 2
+          - 2,456 gold in all, where there should be 2,500
+
+        """,
+    }
+  })
+}
+
+test "a replay calls a file's writes by their own words" with scenarios {
+  with_tool(() => {
+    write_file(
+      "newest.routine",
+      """
+        copy a
+        copy b
+        pointer last
+        save
+          write a
+          write last -> a
+          flush
+          confirm
+        save
+          write b
+          write last -> b
+          flush
+          confirm
+        load newest a b
+        """,
+    )
+    expect run_command("replay newest.routine 6 torn:5:8") == CommandResult {
+      exit_code: 1,
+      stdout: """
+        ...  save 1 is confirmed and flushed
+          5  save 2  write b to sectors 7-13       TEARS, losing sector 8
+          6  save 2  write last -> b to sector 14  lands
+             POWER CUT
+        The game finds no save, though save 1 was confirmed.
+
+        """,
+    }
+  })
+}
+
+test "a bad file is refused by its path and line, even if other routines were named"
+    with scenarios {
+  with_tool(() => {
+    write_file(
+      "bad.routine",
+      """
+        # There is no copy b.
+        copy a
+        pointer current
+
+        save
+          write a
+          write current -> b
+          flush
+          confirm
+        load whole current
+        """,
+    )
+    for line in [
+      "check slots bad.routine",
+      "check bad.routine gone.routine",
+      "replay bad.routine 0",
+    ] {
+      expect run_command(line) == refusal("bad.routine:7: there's no place called b")
+    }
+
+    write_file("silent.routine", "copy a\nsave\n  write a\n  flush\nload whole a\n")
+    expect run_command("check silent.routine")
+      == refusal("silent.routine: a routine needs a confirm somewhere")
+    expect run_command("check slots gone.routine")
+      == refusal("gone.routine: no such file or folder")
+  })
+}
+
+test "--saves counts for every routine, and otherwise each has its own default" with scenarios {
+  with_tool(() => {
+    write_file("long.routine", "copy a\n{"save\nconfirm\n".repeat(4)}load whole a")
+    mixed = run_command("check long.routine in-place --sectors 2").stdout
+    expect mixed.contains("From a file, over 5 saves.\n")
+    expect mixed.contains("replay long.routine 1 --saves 5 --sectors 2\n")
+    expect mixed.contains(run_command("check in-place --sectors 2").stdout)
+    expect run_command("check long.routine --saves 1").stdout
+      .contains("From a file, over 1 save.\n")
+    expect run_command("replay long.routine 6") == refusal("there's no step 6, as the last is 5")
+    expect run_command("replay long.routine 4 --saves 3")
+      == refusal("there's no step 4, as the last is 3")
+  })
+}
+
+test "a built-in name is spelled with dashes or underscores, and is never a file" with scenarios {
+  with_tool(() => {
+    for name in ["in_place", "mine.txt"] { write_file(name, "copy a\nsave\nconfirm\nload whole a") }
+    expect run_command("check in_place").stdout.starts_with("== in-place: ")
+    unknown = run_command("check mine.txt")
+    expect unknown is CommandResult { exit_code: 2, stdout: "", .. }
+    expect unknown.stderr.contains("journal-lazy-clear, or a path that ends in .routine")
   })
 }
