@@ -158,7 +158,8 @@ fn main() -> u8 {
     return io.report(bad_input_code, "crash-explorer: {system.unquoted_line(e.message)}")
   }
 
-  io.with_stdout(print => print(answer.text)) catch e {
+  // A path is printed with the bytes that it was given in, even if they aren't UTF-8.
+  io.with_stdout(print => print(system.raw_name_bytes(answer.text))) catch e {
     return io.report(cli.io_error_code, "crash-explorer: the output is incomplete: {e}")
   }
 

@@ -1,4 +1,5 @@
 // These tests run the real main on a simulated machine.
+import shlex
 import server/scenarios { CommandResult, run_command, write_file }
 
 fn with_tool(scene: fn()) { scenarios.run(main, autostart: false, scene) }
@@ -430,5 +431,68 @@ test "a built-in name is spelled with dashes or underscores, and is never a file
     unknown = run_command("check mine.txt")
     expect unknown is CommandResult { exit_code: 2, stdout: "", .. }
     expect unknown.stderr.contains("journal-lazy-clear, or a path that ends in .routine")
+  })
+}
+
+test "files and built-in routines can be mixed" with scenarios {
+  with_tool(() => {
+    write_file(
+      "my saves/mirror.routine",
+      """
+        copy main
+        copy backup
+        save
+          write main as main copy
+          write backup
+          flush
+          confirm
+        load whole main
+        load whole backup
+        """,
+    )
+    expect run_command("check 'my saves/mirror.routine' slots") == CommandResult {
+      exit_code: 1,
+      stdout: """
+        == my saves/mirror.routine: LOSES PROGRESS in 1 way
+        From a file, over 3 saves.
+        Disks: 21,505 tried, 4,744 failed, 230 skipped as duplicates.
+
+          1. All progress is gone
+             ...  save 1 is confirmed and flushed
+               5  save 2  write main copy to sectors 0-6  TEARS, losing sector 0
+               6  save 2  write backup to sectors 7-13    TEARS, losing sector 7
+                  POWER CUT
+             The game finds no save, though save 1 was confirmed.
+             Replay: crash-explorer replay 'my saves/mirror.routine' 6 torn:5:0 torn:6:7 --saves 3 --sectors 6
+
+        == slots: safe
+        Alternates between two slots, and loads the newest whole one.
+        Disks: 385 tried, 0 failed, 6 skipped as duplicates.
+
+        == Summary
+        routine                   disks  failed  verdict
+        my saves/mirror.routine  21,505   4,744  LOSES PROGRESS in 1 way
+        slots                       385       0  safe
+
+        """,
+    }
+  })
+}
+
+test "a replay command quotes a path only if it needs it, and runs as shown" with scenarios {
+  (path, shown) = each(
+    ("saves/v1.2_my-game.routine", "saves/v1.2_my-game.routine"),
+    ("it's.routine", `'it'\''s.routine'`),
+    ("$HOME;*.routine", "'$HOME;*.routine'"),
+    ("-x.routine", "./-x.routine"),
+    ("--my game.routine", "'./--my game.routine'"),
+  )
+  with_tool(() => {
+    write_file(path, "copy a\nsave\nconfirm\nload whole a")
+    printed = run_command("check -- {shlex.quote(path)}").stdout
+    command = "replay {shown} 1 --saves 3 --sectors 6"
+    expect printed.starts_with("== {path}: LOSES PROGRESS in 1 way\n")
+    expect printed.ends_with("Replay: crash-explorer {command}\n")
+    expect run_command(command).exit_code == 1
   })
 }

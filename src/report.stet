@@ -1,4 +1,5 @@
 // The report that `check` prints.
+import shlex
 import unicode
 import ./checked { Checked }
 import ./crash { Crash }
@@ -62,9 +63,14 @@ fn unfinished_text(save: Size, cuts: [Unfinished], limit: Int) -> Text {
 }
 
 fn replay_command(session: Session, crash: Crash) -> Text {
-  var command = "crash-explorer replay {session.routine.title()} {crash.cut}"
+  var command = "crash-explorer replay {operand(session.routine.title())} {crash.cut}"
   for fault in crash.faults { command.add(" {notation.fault_text(fault)}") }
   command + " --saves {session.game.saves.size} --sectors {session.game_sectors}"
+}
+
+// Even in quotes, a path that begins with a dash would be taken for an option.
+fn operand(title: Str) -> Text {
+  shlex.quote(if title.starts_with("-") { "./{title}" } else { title })
 }
 
 fn summary(results: [Checked]) -> Text {

@@ -33,3 +33,19 @@ expect_text err 'the output is incomplete'
 
 expect_exit 0 "$PROGRAM" --help
 expect_text out usage
+
+# Whatever a file is called, its replay command runs in a real shell as it's shown.
+mkdir bin
+ln -s "$PROGRAM" bin/crash-explorer
+for name in 'my game' "it's" '$HOME `id` "*" \' '~' '#' '-x' 'café' "$(printf 'caf\351')" "$(printf 'a\nb')"; do
+  printf 'copy a\nsave\nconfirm\nload whole a\n' > "./$name.routine"
+  expect_exit 1 "$PROGRAM" check -- "$name.routine"
+  LC_ALL=C sed -n '/Replay: /,$p' out | LC_ALL=C sed '1s/^ *Replay: //' > replay.sh
+  expect_exit 1 env PATH="$PWD/bin:$PATH" sh replay.sh
+  expect_text out 'The game finds no save, though save 1 was confirmed.'
+done
+
+mkdir folder.routine
+expect_exit 2 "$PROGRAM" check slots folder.routine
+expect_text err 'folder.routine: '
+[ ! -s out ] || { echo "a refusal printed a report"; exit 1; }
