@@ -64,13 +64,22 @@ fn routine_named(word: cli.Setting) -> Routine {
 }
 
 fn read_routine(path: Path, name: Str) -> Routine {
-  text = io.read(path) catch e { fail BadInput { message: e.unquoted() } }
+  text = read_to_end(path) catch e {
+    fail BadInput { message: io.Error { ..e, path: name }.unquoted() }
+  }
+
   plan = plan_text.parse(text) catch e {
     place = if e.line is some(line) { "{name}:{line}" } else { "{name}" }
     fail BadInput { message: "{place}: {e.reason}" }
   }
 
   :file(name, plan)
+}
+
+// A device such as /dev/zero may have no end, and would fill the memory.
+fn read_to_end(path: Path) -> List<u8> {
+  if io.stat(path)?.kind is some(:char_device | :block_device) { fail io.error(path, :not_file) }
+  io.read(path)
 }
 
 fn session_for(routine: Routine, options: Options) -> Session {

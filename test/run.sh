@@ -45,7 +45,11 @@ for name in 'my game' "it's" '$HOME `id` "*" \' '~' '#' '-x' 'café' "$(printf '
   expect_text out 'The game finds no save, though save 1 was confirmed.'
 done
 
+# What can't be read is refused by its path as given.
 mkdir folder.routine
-expect_exit 2 "$PROGRAM" check slots folder.routine
-expect_text err 'folder.routine: '
-[ ! -s out ] || { echo "a refusal printed a report"; exit 1; }
+ln -s /dev/zero endless.routine
+for path in folder.routine endless.routine bin/./gone.routine; do
+  expect_exit 2 timeout 5 "$PROGRAM" check slots "$path"
+  expect_text err "crash-explorer: $path: "
+  [ ! -s out ] || { echo "$path: a refusal printed a report"; exit 1; }
+done
