@@ -86,13 +86,15 @@ pub fn Crash.replay(self, trace: Trace) -> Image {
 
   flushed = trace.flushed_steps(@cut)
   order = @landing_order(flushed)
+  spans = @fault_spans()
   var image = trace.image_after(flushed)
   for turn, step in order {
     invariant image.size == trace.sector_count
     invariant every sector, content in image { content == @held_after(trace, order, turn, sector) }
 
     :write(write) = trace.steps[step].action else continue
-    if @faults.has(:lost(step)) { continue }
+    faults = @faults[spans[step].start..spans[step].end]
+    if faults.has(:lost(step)) { continue }
     for offset, content in write.contents {
       invariant image.size == trace.sector_count
       invariant every sector, held in image {
@@ -105,11 +107,26 @@ pub fn Crash.replay(self, trace: Trace) -> Image {
       }
 
       sector = write.first + offset
-      if not @faults.has(:torn(step, sector)) { image[sector] = content }
+      if not faults.has(:torn(step, sector)) { image[sector] = content }
     }
   }
 
   image
+}
+
+data Span { start: Size = 0, end: Size = 0 }
+
+// Returns, for each step, a part of the list that has all of its faults. A long routine that never
+// flushes can have hundreds, which are too many to go through for every sector.
+fn Crash.fault_spans(self) -> List<Span> {
+  var spans = List.filled(@cut, Span {})
+  for at, fault in @faults {
+    edit span = spans[fault.step()]
+    if span.end == 0 { span.start = at }
+    span.end = at + 1
+  }
+
+  spans
 }
 
 // Says whether this step is a pending write that puts something in the sector, despite the faults.
@@ -143,6 +160,10 @@ fn Crash.landing_order(self, flushed: Size) -> List<Size> {
   claim every step in flushed..@cut { result.has(step) }
   claim every j in 0..result.size {
     every i in 0..j { not @lands_after(result[i], result[j]) }
+  }
+
+  if not @faults.any(fault => fault is :late(_, _)) {
+    return List.filled_by(@cut - flushed, at => Size(flushed + at))
   }
 
   var order = List<Size>()
