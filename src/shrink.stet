@@ -41,10 +41,11 @@ pub fn shrink(start: Crash, trace: Trace, load: pure fn([Content]) -> Loaded) ->
 
   harm = harm_of(start, trace, load) else panic("a crash that's shrunk has to lose progress")
   var failure = Failure { crash: start, harm }
+  failure = same_harm(failure, [with_hidden_writes_lost(start, trace)], trace, load) else failure
   loop {
     // Whole writes come first. Putting back one sector of a write that vanished would turn the
     // failure into a tear, which may do a different harm.
-    failure = same_harm(failure, with_whole_write_lost(failure.crash), trace, load)
+    failure = with_whole_write_lost(failure, trace, load)
       else with_fewer_faults(failure.crash, trace, load)
       else same_harm(failure, with_earlier_cut(failure.crash, trace), trace, load)
       else same_harm(failure, with_loss_as_reordering(failure.crash, trace), trace, load)
@@ -83,14 +84,47 @@ fn same_harm(
   none
 }
 
-// With these, a report only speaks of a tear if losing the whole write wouldn't do the same.
-fn with_whole_write_lost(crash: Crash) -> List<Crash> {
-  var torn_steps = List<Size>()
-  for fault in crash.faults {
-    if fault is :torn(step, _) { torn_steps.push_unique(step) }
+// With this, a report only speaks of a tear if losing the whole write wouldn't do the same.
+fn with_whole_write_lost(
+  failure: Failure,
+  trace: Trace,
+  load: pure fn([Content]) -> Loaded,
+) -> Failure? {
+  claim if result is some(found) { harm_of(found.crash, trace, load) == found.harm }
+
+  var tried = List<Size>()
+  for fault in failure.crash.faults {
+    :torn(step, _) = fault else continue
+    if tried.has(step) { continue }
+    tried.push(step)
+    crash = replacing_faults(failure.crash, step, :lost(step))
+    if harm_of(crash, trace, load) == failure.harm { return Failure { crash, harm: failure.harm } }
   }
 
-  torn_steps.map(step => replacing_faults(crash, step, :lost(step)))
+  none
+}
+
+// Given a crash with only tears, this loses each torn write that later ones cover the rest of. That
+// leaves the same disk, so it's a shortcut: `with_whole_write_lost` would lose them one at a time.
+fn with_hidden_writes_lost(crash: Crash, trace: Trace) -> Crash {
+  var faults_by_step = List.filled(crash.cut, List<Fault>())
+  for fault in crash.faults { faults_by_step[fault.step()].push(fault) }
+
+  var is_covered = List.filled(trace.sector_count, false)
+  for step in reverse trace.flushed_steps(crash.cut)..crash.cut {
+    :write(write) = trace.steps[step].action else continue
+    edit faults = faults_by_step[step]
+    var is_hidden = true
+    for sector in write.first..write.first + write.contents.size {
+      if is_covered[sector] or faults.has(:torn(step, sector)) { continue }
+      is_covered[sector] = true
+      is_hidden = false
+    }
+
+    if is_hidden and not faults.is_empty() { faults = [:lost(step)] }
+  }
+
+  Crash { cut: crash.cut, faults: faults_by_step.flat_map(faults => faults) }
 }
 
 fn with_earlier_cut(crash: Crash, trace: Trace) -> List<Crash> {

@@ -61,3 +61,28 @@ test "whatever the loader, a shrunk failure replays and needs each of its faults
     }
   })
 }
+
+// Makes one change at a time, with no shortcuts.
+fn plain_shrink(start: Crash, trace: Trace, load: pure fn([Content]) -> Loaded) -> Failure {
+  var failure = Failure { crash: start, harm: harm_of(start, trace, load) else panic("it fails") }
+  loop {
+    crash = failure.crash
+    tears = crash.faults.filter(fault => fault is :torn(_, _))
+    losses = tears.map(tear => replacing_faults(crash, tear.step(), :lost(tear.step())))
+    failure = same_harm(failure, losses, trace, load)
+      else with_fewer_faults(crash, trace, load)
+      else same_harm(failure, with_earlier_cut(crash, trace), trace, load)
+      else same_harm(failure, with_loss_as_reordering(crash, trace), trace, load)
+      else return failure
+  }
+}
+
+test "the shortcuts don't change what a crash shrinks to" (moves: Moves, seed: u64) {
+  trace = sketch(sector_count, script(moves))
+  _ = each_state(trace, 1000, (cut, edit search) => {
+    if arbitrary_loader(seed, search.image()).harm(trace.confirmed_save(cut)) is none { return }
+    start = Crash.explaining(trace, cut, search.image())
+    expect shrink(start, trace, image => arbitrary_loader(seed, image))
+      == plain_shrink(start, trace, image => arbitrary_loader(seed, image))
+  })
+}
