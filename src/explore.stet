@@ -37,9 +37,11 @@ pub fn explore(trace: Trace, limit: Int, load: pure fn([Content]) -> Loaded) -> 
   confirmed_at = List.filled_by(trace.steps.size + 1, cut => trace.confirmed_save(cut))
   var failing = 0, examples = Map<Way, Failure>()
   var shrunk = Set<Shape>()
+  var known = shrink.Known(), known_cut = 0
   var search = Search.new(trace, limit)
   while search.next() {
     invariant every _, example in examples { example.is_minimal(trace, load) }
+    invariant shrink.are_minimal(known, trace, load)
     invariant failing >= 0 and (failing > 0) == (examples.size > 0)
     invariant if failing == 0 { shrunk.size == 0 }
     invariant if failing == 0 {
@@ -62,7 +64,9 @@ pub fn explore(trace: Trace, limit: Int, load: pure fn([Content]) -> Loaded) -> 
     steps = crash.faults.map(fault => fault.step())
     if steps.size > 1 and not shrunk.add(Shape { cut, harm, steps }) { continue }
 
-    failure = shrink.shrink(crash, trace, load)
+    // What's known is of little use to a later cut, and would pile up.
+    if replace(edit known_cut, cut) != cut { known.clear() }
+    failure = shrink.shrink(crash, trace, edit known, load)
     edit example = examples.get_or_insert(way_of(failure, trace), failure)
     if rank(failure, trace) < rank(example, trace) { example = failure }
   }

@@ -2,7 +2,9 @@ import ./brute_force { Moves, disks_to_try, events_of, script, sector_count }
 import ./plain_disk { plain_replay, possible_faults }
 import ./routines/catalog { BuiltIn }
 import ./session { Session }
-import ./sketches { arbitrary_loader, each_state, from_lettered, lettered_events, sketch, spelled }
+import ./sketches {
+  arbitrary_loader, each_state, from_lettered, lettered_events, shrunk_alone, sketch, spelled,
+}
 
 const no_limit = 1_000_000
 
@@ -52,7 +54,7 @@ test "whatever the loader, each way that takes one lost write or one torn sector
     ways = findings.failures.map(failure => way_of(failure, trace))
     for crash in crashes {
       if shrink.harm_of(crash, trace, image => arbitrary_loader(seed, image)) is none { continue }
-      failure = shrink.shrink(crash, trace, image => arbitrary_loader(seed, image))
+      failure = shrunk_alone(crash, trace, image => arbitrary_loader(seed, image))
       if failure.crash == crash { expect ways.has(way_of(failure, trace)) }
     }
   }
@@ -196,7 +198,7 @@ test "for these routines, shrinking every failing state finds no other way" {
   _ = each_state(trace, no_limit, (cut, edit search) => {
     if session.load(search.image()).harm(trace.confirmed_save(cut)) is none { return }
     crash = Crash.explaining(trace, cut, search.image())
-    ways.add(way_of(shrink.shrink(crash, trace, image => session.load(image)), trace))
+    ways.add(way_of(shrunk_alone(crash, trace, image => session.load(image)), trace))
   })
 
   expect Set.of(explored(session).failures.map(failure => way_of(failure, trace))) == ways

@@ -32,25 +32,50 @@ pub spec fn Failure.is_minimal(self, trace: Trace, load: pure fn([Content]) -> L
     and every at in 0..@crash.faults.size { harm_of(@crash.without_fault(at), trace, load) is none }
 }
 
-// Returns a minimal failure.
+// What the crashes that were met in earlier calls of `shrink` came down to.
+pub type Known = Map<Crash, Failure>
+
+pub spec fn are_minimal(known: Known, trace: Trace, load: pure fn([Content]) -> Loaded) -> Bool {
+  every _, failure in known { failure.is_minimal(trace, load) }
+}
+
+// Returns a minimal failure. Crashes with many faults tend to meet on the way there, and `known`
+// saves going the rest of it again.
 //
 // It terminates because each change leaves fewer faults, or else fewer tears, or else fewer lost
 // writes, or else an earlier cut.
-pub fn shrink(start: Crash, trace: Trace, load: pure fn([Content]) -> Loaded) -> Failure {
-  claim result.is_minimal(trace, load)
+pub fn shrink(
+  start: Crash,
+  trace: Trace,
+  edit known: Known,
+  load: pure fn([Content]) -> Loaded,
+) -> Failure {
+  proved require are_minimal(known, trace, load)
+  claim result.is_minimal(trace, load) and are_minimal(known, trace, load)
 
   harm = harm_of(start, trace, load) else panic("a crash that's shrunk has to lose progress")
   var failure = Failure { crash: start, harm }
   failure = same_harm(failure, [with_hidden_writes_lost(start, trace)], trace, load) else failure
+  var met = List<Crash>()
   loop {
+    if known.get(failure.crash) is some(minimal) {
+      failure = minimal
+      break
+    }
+
+    met.push(failure.crash)
+
     // Whole writes come first. Putting back one sector of a write that vanished would turn the
     // failure into a tear, which may do a different harm.
     failure = with_whole_write_lost(failure, trace, load)
       else with_fewer_faults(failure.crash, trace, load)
       else same_harm(failure, with_earlier_cut(failure.crash, trace), trace, load)
       else same_harm(failure, with_loss_as_reordering(failure.crash, trace), trace, load)
-      else return failure
+      else break
   }
+
+  for crash in take met { known[crash] = failure }
+  failure
 }
 
 // Any harm counts here, so that no fault is kept just because it changes how the game is broken.

@@ -1,10 +1,10 @@
 import ./brute_force { Moves, script, sector_count }
-import ./sketches { arbitrary_loader, each_state, sketch, spelled }
+import ./sketches { arbitrary_loader, each_state, shrunk_alone, sketch, spelled }
 
 // Shrinks a crash for a loader that finds a jumble on the listed disks, and is fine on the rest.
 fn shrunk(steps: Str, cut: Size, faults: [Fault], bad: [Str]) -> Crash {
   trace = sketch(3, steps)
-  shrink(Crash { cut, faults }, trace, image => {
+  shrunk_alone(Crash { cut, faults }, trace, image => {
     if bad.has(spelled(trace, image)) { :jumble } else { :save(9) }
   }).crash
 }
@@ -32,7 +32,7 @@ test "a write that's replaced by an earlier one is told as a reordering" {
 
 test "a fault isn't kept for changing one harm into another" {
   trace = sketch(2, "0=a 1=b confirm")
-  failure = shrink(Crash { cut: 3, faults: [:lost(0), :lost(1)] }, trace, image => {
+  failure = shrunk_alone(Crash { cut: 3, faults: [:lost(0), :lost(1)] }, trace, image => {
     match spelled(trace, image) {
       ".." => :nothing
       "ab" => :save(1)
@@ -51,7 +51,7 @@ test "whatever the loader, a shrunk failure replays and needs each of its faults
   _ = each_state(trace, 1000, (cut, edit search) => {
     if arbitrary_loader(seed, search.image()).harm(trace.confirmed_save(cut)) is none { return }
     start = Crash.explaining(trace, cut, search.image())
-    Failure { crash, harm } = shrink(start, trace, image => arbitrary_loader(seed, image))
+    Failure { crash, harm } = shrunk_alone(start, trace, image => arbitrary_loader(seed, image))
     confirmed = trace.confirmed_save(crash.cut)
     expect crash.cut <= cut and crash.faults.size <= start.faults.size
     expect arbitrary_loader(seed, crash.replay(trace)).harm(confirmed) == harm
@@ -79,10 +79,11 @@ fn plain_shrink(start: Crash, trace: Trace, load: pure fn([Content]) -> Loaded) 
 
 test "the shortcuts don't change what a crash shrinks to" (moves: Moves, seed: u64) {
   trace = sketch(sector_count, script(moves))
+  var known = Known()
   _ = each_state(trace, 1000, (cut, edit search) => {
     if arbitrary_loader(seed, search.image()).harm(trace.confirmed_save(cut)) is none { return }
     start = Crash.explaining(trace, cut, search.image())
-    expect shrink(start, trace, image => arbitrary_loader(seed, image))
+    expect shrink(start, trace, edit known, image => arbitrary_loader(seed, image))
       == plain_shrink(start, trace, image => arbitrary_loader(seed, image))
   })
 }

@@ -1,8 +1,10 @@
 // Small traces for tests, in which each sector is filled with one letter.
 import splitmix
 import ./brute_force { Event }
+import ./crash { Crash }
 import ./disk { Content, sector_size }
 import ./game { Loaded }
+import ./shrink { Failure }
 import ./states { Coverage, Search }
 import ./trace { Trace }
 
@@ -71,6 +73,11 @@ pub fn each_state(trace: Trace, limit: Int, visit: fn(Size, edit Search)) -> Cov
   var search = Search.new(trace, limit)
   while search.next() { visit(search.cut, edit search) }
   search.coverage
+}
+
+pub fn shrunk_alone(crash: Crash, trace: Trace, load: pure fn([Content]) -> Loaded) -> Failure {
+  var known = shrink.Known()
+  shrink.shrink(crash, trace, edit known, load)
 }
 
 // A loader with no pattern to it, which is fine on about half of all disks.
