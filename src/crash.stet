@@ -69,6 +69,7 @@ pub fn Crash.is_possible(self, trace: Trace) -> Bool {
 // Returns the disk that the crash leaves.
 pub fn Crash.replay(self, trace: Trace) -> Image {
   require @is_possible(trace)
+  claim never panics
 
   // No flush is undone.
   claim trace.can_leave(@cut, result)
@@ -94,6 +95,10 @@ pub fn Crash.replay(self, trace: Trace) -> Image {
 
     :write(write) = trace.steps[step].action else continue
     faults = @faults[spans[step].start..spans[step].end]
+    prove every fault: Fault {
+      if fault.step() == step { faults.has(fault) == @faults.has(fault) }
+    }
+
     if faults.has(:lost(step)) { continue }
     for offset, content in write.contents {
       invariant image.size == trace.sector_count
@@ -119,8 +124,13 @@ data Span { start: Size = 0, end: Size = 0 }
 // Returns, for each step, a part of the list that has all of its faults. A long routine that never
 // flushes can have hundreds, which are too many to go through for every sector.
 fn Crash.fault_spans(self) -> List<Span> {
+  require @faults.all(fault => fault.step() < @cut)
+  claim result.size == @cut and are_spans(result, @faults, @faults.size)
+
   var spans = List.filled(@cut, Span {})
   for at, fault in @faults {
+    invariant spans.size == @cut and are_spans(spans, @faults, at)
+
     edit span = spans[fault.step()]
     if span.end == 0 { span.start = at }
     span.end = at + 1

@@ -21,6 +21,15 @@ spec fn Crash.held_after(self, trace: Trace, order: [Size], turns: Int, sector: 
   @held_after(trace, order, turns - 1, sector)
 }
 
+// Says whether each of the first `count` faults is in the span of its step.
+spec fn are_spans(spans: [Span], faults: [Fault], count: Int) -> Bool {
+  count <= faults.size
+    and every span in spans { span.start <= span.end <= count }
+    and every at in 0..count {
+      spans.get(faults[at].step()) is some(span) and span.start <= at < span.end
+    }
+}
+
 spec fn is_written_from(trace: Trace, from: Int, cut: Int, sector: Int, content: Content) -> Bool {
   any step in from..cut { trace.written(step, sector) == content }
 }
