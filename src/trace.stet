@@ -46,6 +46,7 @@ pub fn Trace.write(edit self, label: Str, first: Size, bytes: [u8]) {
   claim @steps.size == old @steps.size + 1 and (old @steps).is_prefix_of(@steps)
   claim (old @pool.sectors).is_prefix_of(@pool.sectors)
   claim @steps[@steps.size - 1].action is :write(write)
+    and write.label == label
     and write.first == first
     and write.contents.size * sector_size == bytes.size
     and @pool.spells(write.contents, bytes)

@@ -2,7 +2,7 @@
 // loaded. A place is named by its position in `places`.
 import /src/disk { Disk, sector_size }
 import /src/game { SectorCount }
-import /src/trace { Trace }
+import /src/trace { Action, Trace }
 import ./record
 
 // A copy is a record: a header sector, and then the game. A pointer is one sector.
@@ -28,11 +28,39 @@ pub data LoadLine { how: How, places: List<Size> }
 
 pub data Plan { places: List<Place>, lists: List<List<Step>>, load_lines: List<LoadLine> }
 
+// Says whether the plan is within the format's limits, and only names places of the right kind.
+pub spec fn Plan.is_valid(self) -> Bool {
+  @is_valid_so_far()
+    and @lists.all(list => list.size >= 1)
+    and @lists.any(list => list.has(:confirm))
+    and @load_lines.size >= 1
+}
+
+pub spec fn Plan.is_valid_so_far(self) -> Bool {
+  @places.size <= 8
+    and @lists.size <= 8
+    and @load_lines.size <= 8
+    and @lists.all(list => list.size <= 16 and list.all(step => step.suits(@places)))
+    and @load_lines.all(line => line.places.size >= 1 and line.places.all(at => at < @places.size))
+}
+
+pub spec fn Step.suits(self, places: [Place]) -> Bool {
+  :write(change, _) = self else return true
+  match change {
+    :header_and_data(at) | :header(at) | :game_data(at) => places.get(at) == :game_copy
+    :point(at, target) => places.get(at) == :pointer and places.get(target) == :game_copy
+    :blank(at) => at < places.size
+  }
+}
+
 // A pointer holds its copy's position plus one, so that a blank one points at none.
 const target_at = 0
 
 // The places lie on the disk in order, so this many sectors come before the one at this position.
 fn Plan.start_of(self, place: Size, game_sectors: Size) -> Size {
+  require place <= @places.size
+  claim result == sectors_in(@places[..place], game_sectors)
+
   place + @places[..place].count(earlier => earlier == :game_copy) * game_sectors
 }
 
@@ -42,6 +70,16 @@ pub fn Plan.disk_sectors(self, game_sectors: SectorCount) -> Size {
 
 // Saves take the lists in turn, going round.
 pub fn Plan.save(self, edit trace: Trace, number: Size, game: [u8]) {
+  require number >= 1, @lists.size >= 1
+
+  // The trace gains just the steps of this save's list, in order.
+  spec list = @lists[(number - 1) % @lists.size]
+  claim trace.steps.size == old trace.steps.size + list.size
+  claim (old trace.steps).is_prefix_of(trace.steps)
+  claim every at, step in list {
+    @is_done(step, trace.steps[old trace.steps.size + at].action, game.size / sector_size)
+  }
+
   for step in @lists[(number - 1) % @lists.size] {
     match step {
       :write(change, label) => trace.write(
@@ -53,6 +91,33 @@ pub fn Plan.save(self, edit trace: Trace, number: Size, game: [u8]) {
       :confirm => trace.confirm()
     }
   }
+}
+
+// Says whether the action is this step. A write has to cover just the sectors that it names.
+spec fn Plan.is_done(self, step: Step, action: Action, game_sectors: Int) -> Bool {
+  match step {
+    :flush => action is :flush
+    :confirm => action is :confirm
+    :write(change, label) => {
+      (place, offset, size): (Int, Int, Int) = match change {
+        :header_and_data(at) => (at, 0, 1 + game_sectors)
+        :game_data(at) => (at, 1, game_sectors)
+        :header(at) | :point(at, _) | :blank(at) => (at, 0, 1)
+      }
+
+      action is :write(write)
+        and write.label == label
+        and place <= @places.size
+        and write.first == sectors_in(@places[..place], game_sectors) + offset
+        and write.contents.size == size
+    }
+  }
+}
+
+spec fn sectors_in(places: [Place], game_sectors: Int) -> Int {
+  last = places.last() else return 0
+  sectors_in(places[..places.size - 1], game_sectors)
+    + if last == :pointer { 1 } else { 1 + game_sectors }
 }
 
 fn Plan.first_sector(self, change: Change, game_sectors: Size) -> Size {

@@ -15,8 +15,13 @@ type BadLine { reason: Text }
 
 // `names` has the name of each of the plan's places.
 type Reader { plan: Plan, names: List<Text> = [], last_save_line: Int = 0 }
+  claim @plan.is_valid_so_far() and @names.size == @plan.places.size
+  claim every at in 0..@plan.lists.size - 1 { @plan.lists[at].size >= 1 }
 
 pub fn parse(text: [u8]) -> Plan {
+  claim never panics
+  claim if succeeds { result.is_valid() }
+
   var reader = Reader { plan: Plan { places: [], lists: [], load_lines: [] } }, number = 0
   for line in (text.strip_prefix("\u{feff}") else text).split('\n') {
     number += 1
@@ -92,6 +97,8 @@ fn Reader.end_list(self) {
 }
 
 fn Reader.add_step(edit self, take step: Step) {
+  proved require step.suits(@plan.places)
+
   if @plan.load_lines.size > 0 { refuse("steps have to come before the load lines") }
   edit list = @plan.lists.last() else refuse("a list of steps has to begin with the line save")
   if list.size >= max_steps { refuse("a list can have up to {max_steps} steps") }
@@ -127,7 +134,11 @@ fn Reader.add_load_line(edit self, words: [Str]) {
 
   // Naming a place again can't change what's taken, and would only slow the loader down.
   var places = List<Size>()
-  for name in words[1..] { places.push_unique(@find_any(name)) }
+  for done, name in words[1..] {
+    invariant places.size >= min(done, 1) and places.all(place => place < @names.size)
+
+    places.push_unique(@find_any(name))
+  }
 
   if @plan.load_lines.size >= max_load_lines {
     refuse("a routine can have up to {max_load_lines} load lines")
