@@ -150,6 +150,14 @@ data Candidate { start: Size, number: Int }
 // Returns the game's bytes, or none if the loader finds no save. The first line to take a copy
 // decides.
 pub fn Plan.load(self, disk: Disk, game_sectors: SectorCount) -> List<u8>? {
+  claim (result is none) == every line in @load_lines { @follow(line, disk, game_sectors) is none }
+  claim if result is not none {
+    any at in 0..@load_lines.size {
+      @follow(@load_lines[at], disk, game_sectors) == result
+        and every earlier in 0..at { @follow(@load_lines[earlier], disk, game_sectors) is none }
+    }
+  }
+
   for line in @load_lines {
     if @follow(line, disk, game_sectors) is some(game) { return game }
   }
@@ -158,20 +166,55 @@ pub fn Plan.load(self, disk: Disk, game_sectors: SectorCount) -> List<u8>? {
 }
 
 fn Plan.follow(self, line: LoadLine, disk: Disk, game_sectors: SectorCount) -> List<u8>? {
-  var ranked = line.places.filter_map(place => @candidate(place, disk, game_sectors))
-  ranked.sort_by(candidate => -candidate.number)  // It's stable, so ties keep the order named.
-  first = try ranked.first()
-  match line.how {
-    :whole => {
-      for candidate in ranked {
-        if record.read_checked(disk, candidate.start, game_sectors) is some(game) { return game }
-      }
+  candidates = line.places.filter_map(place => @candidate(place, disk, game_sectors))
+  taken = try choose(
+    line.how,
+    candidates,
+    start => record.read_checked(disk, start, game_sectors) is not none,
+  )
+  disk.read(candidates[taken].start + 1, game_sectors)
+}
 
-      none
-    }
-    :newest => record.read_checked(disk, first.start, game_sectors)
-    :unchecked => disk.read(first.start + 1, game_sectors)
+// Returns the position of the copy to take. They're given in the order that they were named.
+fn choose(how: How, candidates: [Candidate], fits: pure fn(Size) -> Bool) -> Size? {
+  claim if result is some(at) { at < candidates.size and is_taken(how, candidates, at, fits) }
+  claim if result is none {
+    every at in 0..candidates.size { not is_taken(how, candidates, at, fits) }
   }
+
+  var best: Size? = none
+  for at, candidate in candidates {
+    invariant if best is some(found) {
+      found < at and (how != :whole or fits(candidates[found].start))
+    }
+
+    invariant every done in 0..at {
+      (how == :whole and not fits(candidates[done].start))
+        or (best is some(found) and not outranks(candidates, done, found))
+    }
+
+    if best is some(other) and candidate.number <= candidates[other].number { continue }
+    if how != :whole or fits(candidate.start) { best = at }
+  }
+
+  first = try best
+  if how == :newest and not fits(candidates[first].start) { none } else { first }
+}
+
+spec fn is_taken(how: How, candidates: [Candidate], at: Int, fits: pure fn(Size) -> Bool) -> Bool {
+  require 0 <= at < candidates.size
+
+  (how == :unchecked or fits(candidates[at].start)) and every other in 0..candidates.size {
+    if outranks(candidates, other, at) { how == :whole and not fits(candidates[other].start) }
+  }
+}
+
+// The highest save number comes first, with ties in the order named.
+spec fn outranks(candidates: [Candidate], a: Int, b: Int) -> Bool {
+  require 0 <= a < candidates.size, 0 <= b < candidates.size
+
+  candidates[a].number > candidates[b].number
+    or (candidates[a].number == candidates[b].number and a < b)
 }
 
 // A pointer stands for its copy, or for none while it's blank.
