@@ -1,7 +1,8 @@
 #!/bin/sh
-# Runs the built program, $PROGRAM, at full size. The last three runs take up to ten seconds, and
+# Runs the built program, $PROGRAM, at full size. The last three runs take a few seconds each, and
 # the others well under one, so the time limits leave room for a slow machine.
 set -eu
+. "$(dirname "$0")/unflushed.sh"
 
 # Runs `check` with a time limit in seconds, and compares its exit code.
 check() {
@@ -34,25 +35,10 @@ if grep -qi unfinished out; then echo "the default run didn't finish"; exit 1; f
 check 30 1 --sectors 64 --saves 32 --limit 10000
 expect_text 'Save 32 has too many states to finish'
 
-# Prints a file with the most lists, steps and load lines, which never flushes. It's given the number
-# of copies, and how to load them.
-unflushed() {
-  for copy in $(seq "$1"); do echo "copy c$copy"; done
-  for list in $(seq 8); do
-    echo save
-    for step in $(seq 15); do
-      case $(((list + step) % 5)) in 0) part=header ;; 1) part=data ;; 2) part=blank ;; *) part= ;; esac
-      echo "write c$((list * step / 2 % $1 + 1)) $part"
-    done
-    if [ "$list" = 4 ]; then echo confirm; else echo 'write c1'; fi
-  done
-  for _ in $(seq 8); do echo load "$2" $(seq -f 'c%g' "$1"); done
-}
-
-# Hundreds of writes are pending at once, so a failing disk has hundreds of faults to shrink.
+# Nearly 200 writes are pending at once, so a failing disk has many faults to shrink.
 unflushed 2 whole > long.routine
-check 90 1 long.routine --sectors 2 --saves 32 --limit 1000
-expect_text 'Disks: 477,142 tried'
+check 45 1 long.routine --sectors 2 --saves 12 --limit 2000
+expect_text 'Disks: 289,270 tried'
 
 # Every limit at once.
 unflushed 8 newest > largest.routine
