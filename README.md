@@ -1,10 +1,12 @@
 # Save Game Crash Explorer
 What happens if the power fails halfway through a save? This command runs save routines on a simulated disk, tries every state that a power cut could leave, and runs the routine's loader on each. Each way that progress gets lost is shrunk, and told as a short timeline.
 
+"Safe" covers one power cut. It doesn't cover a second one, while the game recovers from the first or in a later save.
+
     stet build -o tmp/crash-explorer
     export PATH="$PWD/tmp:$PATH"
 
-    crash-explorer list                       # the routines: 3 are sound and 9 are broken
+    crash-explorer list                       # the built-in routines: 3 are sound and 9 are broken
     crash-explorer check                      # explore them all
     crash-explorer check slots --sectors 16   # 393,217 disks, in under a second
     crash-explorer check mirror-no-barrier
@@ -35,18 +37,83 @@ Run that replay to see it again, or take out a fault and watch the save survive:
 
 | Option | Default | Meaning |
 |-|-|-|
-| `--saves` | 3 | How many times the game is saved, from 1 to 32 |
+| `--saves` | 3, or more for a file with 3 lists or more | How many times the game is saved, from 1 to 32 |
 | `--sectors` | 6 | How many sectors of 64 bytes the game fills, from 2 to 64 |
 | `--limit` | 1,000,000 | The most states that `check` tries for a cut after any one step |
 
 Each pending sector about doubles a cut's states. Past the limit, `check` tries those with the fewest stale sectors, and names the save as unfinished.
 
-The exit code is 0 if no progress is lost, 1 if some is, 2 for a bad command line or a fault that can't happen, and 3 if no failure was found but a save is unfinished. It's 74 if the output couldn't be written, and 141 if its pipe was closed.
+The exit code is 0 if no progress is lost, 1 if some is, 2 for a bad command line, a refused file or a fault that can't happen, and 3 if no failure was found but a save is unfinished. It's 74 if the output couldn't be written, and 141 if its pipe was closed.
+
+## Checking your own routine
+Wherever `check` and `replay` take a routine, a word that ends in `.routine` is a file's path. Files and built-in names can be mixed. This is examples/rename.routine:
+
+    # Write a spare copy, and then switch to it, as a rename does.
+    copy a
+    copy b
+    pointer current
+
+    save
+      write a as spare copy
+      flush
+      write current -> a as pointer
+      flush
+      confirm
+    save
+      write b as spare copy
+      flush
+      write current -> b as pointer
+      flush
+      confirm
+
+    load unchecked current
+
+`crash-explorer check examples/rename.routine` prints:
+
+    == examples/rename.routine: safe
+    From a file, over 3 saves.
+    Disks: 388 tried, 0 failed, 12 skipped as duplicates.
+
+Take out the first `flush` of each list, and it loses progress in 3 ways.
+
+A file has places, then lists of steps, then load lines, with each item on its own line. Blank lines, extra white space and anything from `#` on are ignored.
+
+**Places** lie on the disk in the order given, from sector 0. Each has its own one-word name.
+
+| Place | What it is |
+|-|-|
+| `copy NAME` | A header sector, with a save's number and that save's checksum, and then the game's sectors |
+| `pointer NAME` | One sector, which says only which copy it points at |
+
+**Steps.** The line `save` begins a list. Saves take the lists in turn, going round. Without `--saves`, a file gets one more save than it has lists, and at least 3, so that a bug in going round shows.
+
+| Step | What it does |
+|-|-|
+| `write COPY` | Writes this save's header and data |
+| `write COPY header`, `write COPY data` | Writes just that part |
+| `write POINTER -> COPY` | Points it there |
+| `write PLACE blank` | Blanks the header or the pointer |
+| `flush` | Waits until every write so far is on the disk |
+| `confirm` | Tells the player that this save is safe |
+
+A timeline calls a write by its words after `write`, unless the line ends with `as` and other words to call it by. Writes that are called the same are one kind when ways are told apart, so the example's `as spare copy` keeps one bug from being told for both `a` and `b`.
+
+**Loading.** `load HOW PLACE...` ranks the named copies that have a header by save number, highest first, with ties in the order named. A pointer stands for its copy, or for none while it's blank. The first line to take a copy decides. If none does, the game finds no save.
+
+| HOW | What it takes |
+|-|-|
+| `whole` | The first whose checksum fits |
+| `newest` | The very first, only if its checksum fits |
+| `unchecked` | The very first, as it is |
+
+A file may have up to 8 places, 8 lists of 1 to 16 steps, and 8 load lines. It needs a `confirm` somewhere, and a load line. Any other file, or one that can't be read, is refused, and no routine is run. The message says why, and gives the path, as `PATH:LINE` if a line is at fault.
+
+`--limit` is for each step, so a long file that seldom flushes can take many minutes. Start with `--sectors 2 --limit 1000`.
 
 ## How it works
-Pending writes can vanish, tear and land in any order, so each sector independently ends up with its flushed bytes or those of one pending write. src/walk.stet goes through those combinations by changing one entry at a time in a table over shared sector contents. A duplicate is recognized by asking whether an earlier cut could leave the same disk, so no state is stored or hashed, and memory doesn't grow with their number.
+Pending writes can vanish, tear and land in any order, so each sector independently ends up with its flushed bytes or those of one pending write. src/walk.stet goes through those combinations by changing one entry at a time in a table over shared sector contents. A duplicate is recognized by asking whether an earlier cut could leave the same disk, so no disk is stored or hashed, and memory doesn't grow with their number.
 
-To try a routine of your own, write its `save` and `load` in src/routines/, and add it to catalog.stet there.
+For a routine that a file can't describe, write its `save` and `load` in src/routines/, and add it to catalog.stet there.
 
 ## What's proved
 These hold for runs that end without a panic. A disk is one that a cut *could leave* if each sector holds what it did at the last completed flush, or what a pending write puts there.
@@ -59,8 +126,11 @@ These hold for runs that end without a panic. A disk is one that a cut *could le
 - **Harm is judged by the trace.** A load is harmless exactly if it's, byte for byte, a save no older than any that was confirmed before the cut, or if it finds nothing and nothing was confirmed. A real save is never called corrupt. The trace records each write's own bytes, and each flush and confirmation as it's made.
 - **A timeline's first step** is early enough: the steps before it have no pending write, and belong to no save after the last that they confirm.
 - **The exit code** for a set of verdicts is 0 if all are safe, 1 if any loses progress, and otherwise 3.
+- **Reading a file's text never panics,** whatever its bytes. What it accepts is within the limits, has a `confirm` and a load line, and only writes to places of the right kind. That it accepts every good file, and reads each line as it's meant, is only tested.
+- **A file's save takes just its list's steps,** in order, with the lists taken in turn. Each write has its name, and covers just the sectors that it names. The bytes that it writes are only tested.
+- **A file's loader follows the ranking.** Given a line's copies, their numbers and whether each checksum fits, it picks just the copy that HOW says, if there is one, and the first line to take a copy decides. Following pointers, and reading headers and the copy's bytes, are only tested.
 
-The proofs start at the recorded trace and the loader's answer, and stop at the findings that the report is written from. They don't cover the routines, reading a disk's bytes, the command line or the wording of any printed text.
+Apart from those last three, the proofs start at the recorded trace and the loader's answer, so they cover files too. They stop at the findings that the report is written from, and don't cover the built-in routines, reading a disk's bytes, the command line or the wording of any printed text.
 
 ## What's only tested
 - The disks that a cut could leave are those that brute force reaches, by trying every order and every tear. That's compared on generated traces of three and six sectors, on every trace of four steps from a small set, and on each routine's own trace for small games.
@@ -73,6 +143,10 @@ The proofs start at the recorded trace and the loader's answer, and stop at the 
 - The report gives each routine's verdict, tells each failure, and names just the saves that are too large.
 - Each replay command in the report prints the timeline above it and exits with 1, and loses no progress with any one fault taken out.
 - The sound routines are safe, and each broken one does the harm that's expected. Large games can't be finished, so there `slots` and `mirror` rest on a checksum of 96 bits.
-- The built program's speed (test/speed.sh).
+- Generated files save and load as a plain model of the format does. With a stray word in one, it's run or refused, and nothing panics.
+- Each built-in routine, written as a file, gets the same verdict. It gets the same counts and failures too, apart from the journals, whose markers hold no save number as a file's headers do.
+- Each kind of bad file is refused at the right line, and a replay command runs in a real shell, whatever the path.
+- The shrinker's shortcuts don't change what a crash shrinks to.
+- The built program's speed (test/speed.sh, and slow/most_saves.sh for the longest file).
 
 At run time, every replay checks that its faults can happen, and the shrinker checks that the crash it's given loses progress.

@@ -138,9 +138,39 @@ test "with no routine named, it checks them all and sums them up" with scenarios
   })
 }
 
+// It confirms early, twice or not at all, and leaves writes pending from one save to the next.
+const odd_file = """
+  pointer p
+  copy a
+  copy b
+  save
+    write a data
+    write p -> a
+    write a header
+    confirm
+    write b blank
+    confirm
+  save
+    write b
+    flush
+    write p blank
+  save
+    write b header
+    write a
+    write p -> b
+    confirm
+  load newest p
+  load unchecked b a
+  """
+
 test "each printed replay fails as told, and is fine without any one of its faults" with scenarios {
-  options = each("--sectors 2", "--saves 5 --sectors 3 --limit 40")
+  options = each(
+    "--sectors 2",
+    "--saves 5 --sectors 3 --limit 40",
+    "odd.routine slots-no-flush --sectors 2 --limit 200",
+  )
   with_tool(() => {
+    write_file("odd.routine", odd_file)
     printed = run_command("check {options}").stdout
     commands =
       printed.lines().filter_map(line => line.trim().strip_prefix("Replay: crash-explorer "))
@@ -494,5 +524,24 @@ test "a replay command quotes a path only if it needs it, and runs as shown" wit
     expect printed.starts_with("== {path}: LOSES PROGRESS in 1 way\n")
     expect printed.ends_with("Replay: crash-explorer {command}\n")
     expect run_command(command).exit_code == 1
+  })
+}
+
+const readme: Str = embed "../README.md"
+const example: Str = embed "../examples/rename.routine"
+
+fn indented(text: Str) -> Text {
+  text.lines().map(line => if line.is_empty() { "\n" } else { "    {line}\n" }).join("")
+}
+
+test "the README shows the example file, and what checking it prints" with scenarios {
+  with_tool(() => {
+    write_file("examples/rename.routine", example)
+    result = run_command("check examples/rename.routine")
+    expect result.exit_code == 0
+    expect readme.contains(indented(example)) and readme.contains(indented(result.stdout))
+
+    write_file("hasty.routine", example.replace("spare copy\n  flush\n", "spare copy\n"))
+    expect run_command("check hasty.routine").stdout.contains("LOSES PROGRESS in 3 ways\n")
   })
 }
