@@ -39,5 +39,6 @@ The owner has settled how these are to be read:
 - A file is UTF-8, but a comment can hold any bytes. A byte-order mark and CR LF are fine, and Unicode's spaces count as white space.
 - A place can be left unused, and a load line can name one twice.
 - A list with no steps is the fault of its `save` line. A line that's out of order is the one that comes too late, such as a `save` after a load line. No line is at fault for a missing `confirm` or load line.
+- A path can lead to a pipe, but not to a device, which may have no end.
 - If several files would be refused, the message is about the first that's named.
 - A replay command puts `./` before a path that begins with a dash, which would otherwise be taken for an option.

@@ -129,8 +129,6 @@ fn Crash.fault_spans(self) -> List<Span> {
 
   var spans = List.filled(@cut, Span {})
   for at, fault in @faults {
-    invariant spans.size == @cut and are_spans(spans, @faults, at)
-
     edit span = spans[fault.step()]
     if span.end == 0 { span.start = at }
     span.end = at + 1

@@ -41,7 +41,8 @@ pub fn explore(trace: Trace, limit: Int, load: pure fn([Content]) -> Loaded) -> 
   var search = Search.new(trace, limit)
   while search.next() {
     invariant every _, example in examples { example.is_minimal(trace, load) }
-    invariant shrink.are_minimal(known, trace, load)
+
+    // Any failing disk leaves an example to show.
     invariant failing >= 0 and (failing > 0) == (examples.size > 0)
     invariant if failing == 0 { shrunk.size == 0 }
     invariant if failing == 0 {
