@@ -1,7 +1,7 @@
 # Notes
 
 ## Open questions about the spec
-- **Does a file that journals have "the same writes" as `journal`?** We take it that it doesn't. A file's headers hold a save's number and checksum, while `journal` writes the same marker every time, and its report has to stay as it is. So the file gets the same verdict, but has more disks to try. The same goes for the three broken journals.
+- **Should the report say when `--spare-flushes` can't finish judging a flush?** Skipping a flush leaves more writes pending, so a cut can pass `--limit` though the routine as written finishes. That flush isn't named, as it may be needed. We take it that no line is printed about it: the ticket gives the report's lines, "No spare flush was found." stays true, and rule 5 is about the saves as written. So a higher limit can find more spare flushes, which the README says.
 
 ## Rules that must always hold
 1. The disks that are tried are exactly those that a power cut could leave: the same ones that brute force reaches.
@@ -13,6 +13,9 @@
 7. A routine file is run exactly as written, or refused whole: each save does just its list's steps, and the loader follows just the load lines, seeing only the disk.
 8. Rules 1 to 6 hold for every file that's accepted, and no file crashes the program.
 9. A file with the same writes, flushes, confirmations and loader as a built-in routine gets the same counts and verdict.
+10. A flush is only called spare if a save takes its list, and every disk was tried with just that line skipped, and none lost progress.
+11. `--spare-flushes` changes no routine's headline, counts or ways, nor the summary or the exit code. Without it, no flush is judged, so it costs nothing.
+12. Each line that's named as spare holds a `flush` in the file as it was written.
 
 The owner has settled how these are to be read:
 - The power cut itself isn't one of a failure's faults. A fault is something that happens to a pending write, so a failure can have none, if the cut alone does the harm.
@@ -22,6 +25,7 @@ The owner has settled how these are to be read:
 - A loader that panics is a bug in the routine, and not a way to lose progress. It ends the run with no report.
 - "Each way" doesn't cover every combination of faults. A failing disk isn't shrunk if its cut has tried one with a stale sector fewer that does the same harm. Nor is one with several tears, if another with the same harm, cut and number of tears in each write has been. So a way that takes several faults may only show once a similar one is mended.
 - A late write lands right after the last write that it waits for, even if that one is late too, or vanishes. Writes that wait for the same one keep their order. The order in which a replay's faults are listed makes no difference.
+- A file that journals doesn't have "the same writes" as `journal` or the three broken journals. Its headers hold a save's number and checksum, while they write the same marker every time. So it gets the same verdict, but has more disks to try.
 
 ## Other rules that a user would notice
 - The disk starts blank, so the very first save is explored too. Finding no save is fine until one has been confirmed.
@@ -42,3 +46,4 @@ The owner has settled how these are to be read:
 - A path can lead to a pipe, but not to a device, which may have no end.
 - If several files would be refused, the message is about the first that's named.
 - A replay command puts `./` before a path that begins with a dash, which would otherwise be taken for an option.
+- Only a line feed ends a line, both for a refusal's line number and for a spare flush's.
