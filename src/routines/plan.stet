@@ -15,8 +15,8 @@ pub type Change =
   | point(place: Size, target: Size)
   | blank(place: Size)
 
-// The label is what a timeline calls the write.
-pub type Step = write(change: Change, label: Text) | flush | confirm
+// The label is what a timeline calls the write. A flush has its line in the file, counting from 1.
+pub type Step = write(change: Change, label: Text) | flush(line: Int) | confirm
 
 // How a load line chooses among its copies, once they're ranked.
 pub type How =
@@ -87,7 +87,7 @@ pub fn Plan.save(self, edit trace: Trace, number: Size, game: [u8]) {
         @first_sector(change, game.size / sector_size),
         change.bytes(number, game),
       )
-      :flush => trace.flush()
+      :flush(_) => trace.flush()
       :confirm => trace.confirm()
     }
   }
@@ -96,7 +96,7 @@ pub fn Plan.save(self, edit trace: Trace, number: Size, game: [u8]) {
 // Says whether the action is this step. A write has to cover just the sectors that it names.
 spec fn Plan.is_done(self, step: Step, action: Action, game_sectors: Int) -> Bool {
   match step {
-    :flush => action is :flush
+    :flush(_) => action is :flush
     :confirm => action is :confirm
     :write(change, label) => {
       (place, offset, size): (Int, Int, Int) = match change {

@@ -51,7 +51,7 @@ test "a pointer says only which copy it points at" {
 }
 
 test "saves take the lists in turn, going round" {
-  trace = trace_of([:game_copy], [[:flush, :confirm], [:confirm], [:flush]])
+  trace = trace_of([:game_copy], [[:flush(3), :confirm], [:confirm], [:flush(8)]])
   expect trace.steps.map(step => (step.save, step.action)) == [
     (1, :flush),
     (1, :confirm),

@@ -55,7 +55,7 @@ fn Reader.read_line(edit self, number: Int, line: [u8]) {
     "save" => @begin_list(number, rest)
     "flush" | "confirm" => {
       if not rest.is_empty() { refuse("nothing can follow {keyword} on its line") }
-      @add_step(if keyword == "flush" { :flush } else { :confirm })
+      @add_step(if keyword == "flush" { :flush(number) } else { :confirm })
     }
     "write" => @add_step(@parse_write(rest))
     "load" => @add_load_line(rest)

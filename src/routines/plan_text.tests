@@ -14,7 +14,7 @@ test "a file has places, lists and load lines" {
   expect parsed("copy a;pointer p;save;write a;flush;save;confirm;load newest p a;load unchecked a")
     == Plan {
       places: [:game_copy, :pointer],
-      lists: [[:write(:header_and_data(0), "a"), :flush], [:confirm]],
+      lists: [[:write(:header_and_data(0), "a"), :flush(5)], [:confirm]],
       load_lines: [
         LoadLine { how: :newest, places: [1, 0] },
         LoadLine { how: :unchecked, places: [0] },
@@ -48,6 +48,12 @@ test "blank lines, white space and comments are ignored, however an editor saves
     == plain
   expect parse(concat(["copy a # caf", [0xe9], "\nsave\nconfirm\nload whole a"])) == plain
   expect parse(concat(["\ncopy caf", [0xe9]])) fails Refusal { line: 2, .. }
+}
+
+test "a flush has its line, counting blank lines and comments" {
+  ending = each("\n", "\r\n")
+  text = "\u{feff}# flush;copy a;;save; flush # a\r\u{2028}b;# flush;;flush;save;confirm;flush;load whole a"
+  expect parse(text.replace(";", ending)).lists == [[:flush(5), :flush(8)], [:confirm, :flush(11)]]
 }
 
 test refusal_of {
