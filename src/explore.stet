@@ -80,6 +80,20 @@ pub fn explore(trace: Trace, limit: Int, load: pure fn([Content]) -> Loaded) -> 
   }
 }
 
+// Says whether `explore` would find the trace safe. It stops at the first sign that it isn't, and
+// shrinks nothing.
+pub fn is_safe(trace: Trace, limit: Int, load: pure fn([Content]) -> Loaded) -> Bool {
+  require limit > 0
+
+  confirmed_at = List.filled_by(trace.steps.size + 1, cut => trace.confirmed_save(cut))
+  var search = Search.new(trace, limit)
+  while search.next() and search.coverage.unfinished.is_empty() {
+    if load(search.image()).harm(confirmed_at[search.cut]) is not none { return false }
+  }
+
+  search.coverage.unfinished.is_empty()
+}
+
 // A failing state, apart from which sectors of its writes are missing. If two long writes have to
 // tear together, there's a state for each pair of sectors, and only one of them is shrunk. States
 // with a single tear are few, so they're all shrunk.

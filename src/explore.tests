@@ -24,6 +24,25 @@ test "whatever the loader, each failing state is counted, and something is repor
   expect findings.failures.is_empty() == (failing == 0)
 }
 
+type SmallLimit = Int where 1 <= it <= 30
+
+test "is_safe agrees with the verdict, whichever disk is bad and whichever cut is too large" (
+  moves: Moves,
+  limit: SmallLimit,
+) {
+  trace = sketch(sector_count, script(moves))
+  disks = Set.of(disks_to_try(sector_count, events_of(moves)).0.map(((_, letters)) => letters))
+  for bad in disks.keys() + ["no such disk"] {
+    expect is_safe(trace, limit, image => bad_at(bad, trace, image))
+      == (explore(trace, limit, image => bad_at(bad, trace, image)).verdict() == :safe)
+  }
+}
+
+// Only this disk loses progress, and only once a save is confirmed.
+fn bad_at(letters: Str, trace: Trace, image: [Content]) -> Loaded {
+  if spelled(trace, image) == letters { :nothing } else { :save(99) }
+}
+
 // Returns the crashes with one lost write or one torn sector. Those that leave a duplicate are left
 // out, since a disk is told by the first cut that can leave it.
 fn single_faults(moves: Moves) -> List<Crash> {
