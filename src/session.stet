@@ -30,6 +30,13 @@ pub fn Session.new(
   Session { routine, game, game_sectors, trace }
 }
 
+// Returns the same run, but with the flush on this line of the routine's file skipped in every
+// save.
+pub fn Session.without_flush(self, line: Int) -> Session {
+  :file(path, plan) = @routine else panic("only a file has lines")
+  Session.new(:file(path, plan.without_flush(line)), @game.saves.size, @game_sectors)
+}
+
 // Runs the routine's loader, which sees nothing but the disk.
 pub fn Session.load_bytes(self, image: [Content]) -> List<u8>? {
   @routine.load(@trace.pool.disk(image), @game_sectors)

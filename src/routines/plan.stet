@@ -93,6 +93,23 @@ pub fn Plan.save(self, edit trace: Trace, number: Size, game: [u8]) {
   }
 }
 
+// Returns the lines of the flushes that this many saves take, in the file's order.
+pub fn Plan.flushes_taken(self, save_count: Size) -> List<Int> {
+  var lines = List<Int>()
+  for list in @lists.first_items(save_count) {
+    for step in list {
+      if step is :flush(line) { lines.push(line) }
+    }
+  }
+
+  lines
+}
+
+// A list that's left with no steps still has its turn.
+pub fn Plan.without_flush(self, line: Int) -> Plan {
+  Plan { ..self, lists: @lists.map(list => list.filter(step => step != :flush(line))) }
+}
+
 // Says whether the action is this step. A write has to cover just the sectors that it names.
 spec fn Plan.is_done(self, step: Step, action: Action, game_sectors: Int) -> Bool {
   match step {
