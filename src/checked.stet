@@ -3,8 +3,14 @@ import ./crash { Crash }
 import ./explore { Findings }
 import ./session { Session }
 import ./shrink
+import ./spare
 
-pub type Checked { pub readonly session: Session, pub readonly findings: Findings }
+// `spare_flushes` has their lines, or is none if they weren't looked for.
+pub type Checked {
+  pub readonly session: Session,
+  pub readonly findings: Findings,
+  pub readonly spare_flushes: List<Int>?,
+}
   // Every failure replays with the routine's own loader, and needs each of its faults.
   claim every failure in @findings.failures {
     failure.is_minimal(@session.trace, image => @session.load(image))
@@ -14,11 +20,14 @@ pub type Checked { pub readonly session: Session, pub readonly findings: Finding
   // No crash at all loses progress with a routine that's called safe.
   claim if @findings.verdict() == :safe { survives_every_crash(@session) }
 
-pub fn Checked.new(take session: Session, limit: Int) -> Checked {
+// Spare flushes are only looked for if they're wanted, and the routine is a file that's safe.
+pub fn Checked.new(take session: Session, limit: Int, wants_spare: Bool = false) -> Checked {
   claim identical(result.session, session)
 
   findings = explore.explore(session.trace, limit, image => session.load(image))
-  Checked { session, findings }
+  looks = wants_spare and session.routine is :file(_, _) and findings.verdict() == :safe
+  spare_flushes: List<Int>? = if looks { spare.flush_lines(session, limit) } else { none }
+  Checked { session, findings, spare_flushes }
 }
 
 pub spec fn survives_every_crash(session: Session) -> Bool {

@@ -36,6 +36,7 @@ type Command =
 
 data CheckOptions {
   limit: Limit = 1_000_000,  // the most states to try for a cut after any one step
+  spare_flushes: Bool,       // name each flush that a safe .routine file could do without
 }
 
 type Limit = Int where it > 0, "has to be at least 1"
@@ -86,7 +87,7 @@ fn session_for(routine: Routine, options: Options) -> Session {
   Session.new(routine, options.saves else routine.default_saves(), options.sectors)
 }
 
-fn check(routines: [Routine], options: Options, limit: Limit) -> Answer {
+fn check(routines: [Routine], options: Options, limit: Limit, wants_spare: Bool) -> Answer {
   claim if result.exit_code == 0 {
     every routine in routines {
       survives_every_crash(
@@ -95,7 +96,10 @@ fn check(routines: [Routine], options: Options, limit: Limit) -> Answer {
     }
   }
 
-  results = parallel.map(routines, routine => Checked.new(session_for(routine, options), limit))
+  results = parallel.map(
+    routines,
+    routine => Checked.new(session_for(routine, options), limit, wants_spare),
+  )
   Answer {
     text: report.write(results, limit),
     exit_code: exit_code_for(results.map(checked => checked.findings.verdict())),
@@ -147,14 +151,14 @@ fn replay(session: Session, cut: Size, words: [Text]) -> Answer {
 
 fn run(options: Options) -> Answer {
   match options.command {
-    :check(words, CheckOptions { limit }) => {
+    :check(words, CheckOptions { limit, spare_flushes }) => {
       routines = if words.is_empty() {
         BuiltIn.all.map(routine => Routine.built_in(routine))
       } else {
         words.map(word => routine_named(word))
       }
 
-      check(routines, options, limit)
+      check(routines, options, limit, spare_flushes)
     }
     :list => list()
     :replay(word, cut, faults) => replay(session_for(routine_named(word), options), cut, faults)

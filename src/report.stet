@@ -17,7 +17,7 @@ pub fn write(results: [Checked], limit: Int) -> Text {
 }
 
 fn section(checked: Checked, limit: Int) -> Text {
-  Checked { session, findings } = checked
+  Checked { session, findings, spare_flushes } = checked
   coverage = findings.coverage
   var text = "== {session.routine.title()}: {headline(findings)}\n"
   text.add("{session.routine.summary(session.game.saves.size)}.\n")
@@ -25,6 +25,7 @@ fn section(checked: Checked, limit: Int) -> Text {
     "Disks: {coverage.visited.with_commas()} tried, {findings.failing.with_commas()} failed, "
   )
   text.add("{coverage.duplicates.with_commas()} skipped as duplicates.\n")
+  if spare_flushes is some(lines) { text.add(spare_text(lines)) }
   for save, cuts in coverage.unfinished.group_by(each => session.trace.steps[each.cut - 1].save) {
     text.add(unfinished_text(save, cuts, limit))
   }
@@ -51,6 +52,11 @@ fn headline(findings: Findings) -> Text {
       }
     }
   }
+}
+
+fn spare_text(lines: [Int]) -> Text {
+  if lines.is_empty() { return "No spare flush was found.\n" }
+  lines.map(line => "The flush on line {line} is spare.\n").join("")
 }
 
 // Names the save's largest cut, since a limit that covers that one will finish the save.
