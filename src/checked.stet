@@ -19,15 +19,28 @@ pub type Checked {
   claim (@findings.verdict() == :loses_progress) == (@findings.failures.size > 0)
   // No crash at all loses progress with a routine that's called safe.
   claim if @findings.verdict() == :safe { survives_every_crash(@session) }
+  // Nor does any if a flush that's called spare is skipped.
+  claim if @spare_flushes is some(lines) {
+    every line in lines { spare.is_spare(@session, line) }
+  }
 
 // Spare flushes are only looked for if they're wanted, and the routine is a file that's safe.
 pub fn Checked.new(take session: Session, limit: Int, wants_spare: Bool = false) -> Checked {
   claim identical(result.session, session)
+  claim (result.spare_flushes is not none)
+    == (wants_spare and session.routine is :file(_, _) and result.findings.verdict() == :safe)
 
-  findings = explore.explore(session.trace, limit, image => session.load(image))
+  // Looking for them changes nothing else.
+  claim result.findings == findings_of(session, limit)
+
+  findings = findings_of(session, limit)
   looks = wants_spare and session.routine is :file(_, _) and findings.verdict() == :safe
   spare_flushes: List<Int>? = if looks { spare.flush_lines(session, limit) } else { none }
   Checked { session, findings, spare_flushes }
+}
+
+fn findings_of(session: Session, limit: Int) -> Findings {
+  explore.explore(session.trace, limit, image => session.load(image))
 }
 
 pub spec fn survives_every_crash(session: Session) -> Bool {

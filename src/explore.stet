@@ -84,10 +84,22 @@ pub fn explore(trace: Trace, limit: Int, load: pure fn([Content]) -> Loaded) -> 
 // shrinks nothing.
 pub fn is_safe(trace: Trace, limit: Int, load: pure fn([Content]) -> Loaded) -> Bool {
   require limit > 0
+  claim if result {
+    every cut in 0..=trace.steps.size {
+      every image: Image {
+        if trace.can_leave(cut, image) { load(image).harm(trace.confirmed_save(cut)) is none }
+      }
+    }
+  }
 
   confirmed_at = List.filled_by(trace.steps.size + 1, cut => trace.confirmed_save(cut))
   var search = Search.new(trace, limit)
   while search.next() and search.coverage.unfinished.is_empty() {
+    invariant every visit in search.visits {
+      visit.cut <= trace.steps.size
+        and load(visit.image).harm(trace.confirmed_save(visit.cut)) is none
+    }
+
     if load(search.image()).harm(confirmed_at[search.cut]) is not none { return false }
   }
 

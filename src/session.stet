@@ -33,6 +33,9 @@ pub fn Session.new(
 // Returns the same run, but with the flush on this line of the routine's file skipped in every
 // save.
 pub fn Session.without_flush(self, line: Int) -> Session {
+  claim @routine is :file(path, plan) and result.routine == :file(path, plan.without_flush(line))
+  claim result.game.saves.size == @game.saves.size and result.game_sectors == @game_sectors
+
   :file(path, plan) = @routine else panic("only a file has lines")
   Session.new(:file(path, plan.without_flush(line)), @game.saves.size, @game_sectors)
 }

@@ -95,6 +95,8 @@ pub fn Plan.save(self, edit trace: Trace, number: Size, game: [u8]) {
 
 // Returns the lines of the flushes that this many saves take, in the file's order.
 pub fn Plan.flushes_taken(self, save_count: Size) -> List<Int> {
+  claim every line: Int { result.has(line) == @takes_flush(save_count, line) }
+
   var lines = List<Int>()
   for list in @lists.first_items(save_count) {
     for step in list {
@@ -105,8 +107,22 @@ pub fn Plan.flushes_taken(self, save_count: Size) -> List<Int> {
   lines
 }
 
+// Says whether one of the saves takes a list that has the flush on this line.
+pub spec fn Plan.takes_flush(self, save_count: Int, line: Int) -> Bool {
+  any at in 0..min(save_count, @lists.size) { @lists[at].has(:flush(line)) }
+}
+
 // A list that's left with no steps still has its turn.
 pub fn Plan.without_flush(self, line: Int) -> Plan {
+  claim result.places == @places and result.load_lines == @load_lines
+  claim result.lists.size == @lists.size
+
+  // That flush is gone, and no other step is.
+  claim every at, list in result.lists {
+    not list.has(:flush(line))
+      and every step in @lists[at] { step == :flush(line) or list.has(step) }
+  }
+
   Plan { ..self, lists: @lists.map(list => list.filter(step => step != :flush(line))) }
 }
 
