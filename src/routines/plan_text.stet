@@ -22,8 +22,15 @@ pub fn parse(text: [u8]) -> Plan {
   claim never panics
   claim if succeeds { result.is_valid() }
 
+  // Each flush has the number of a line that holds one.
+  spec lines = (text.strip_prefix("\u{feff}") else text).parts('\n')
+  claim if succeeds { has_flushes_of(result, lines) }
+
   var reader = Reader { plan: Plan { places: [], lists: [], load_lines: [] } }, number = 0
   for line in (text.strip_prefix("\u{feff}") else text).split('\n') {
+    invariant 0 <= number <= lines.size and _rest.remaining() == lines[number..]
+    invariant has_flushes_of(reader.plan, lines)
+
     number += 1
     reader.read_line(number, line) catch BadLine { reason } {
       fail Refusal { line: number, reason }
@@ -43,9 +50,33 @@ pub fn parse(text: [u8]) -> Plan {
   plan
 }
 
+spec fn has_flushes_of(plan: Plan, lines: [List<u8>]) -> Bool {
+  every number: Int {
+    if has_flush(plan, number) { 1 <= number <= lines.size and says_flush(lines[number - 1]) }
+  }
+}
+
+spec fn has_flush(plan: Plan, line: Int) -> Bool {
+  any list in plan.lists { list.has(:flush(line)) }
+}
+
+// Any real line is within that size, which a proof's lists needn't be.
+spec fn says_flush(line: [u8]) -> Bool {
+  line.size <= 1 << 48
+    and line.cut('#').0.utf8() is some(item)
+    and unicode.words(item).size == 1
+    and unicode.words(item)[0] == "flush"
+}
+
 fn refuse(reason: Str) -> never { fail BadLine { reason } }
 
 fn Reader.read_line(edit self, number: Int, line: [u8]) {
+  claim every other: Int {
+    if has_flush(@plan, other) {
+      has_flush(old @plan, other) or (other == number and says_flush(line))
+    }
+  }
+
   words = unicode.words(line.cut('#').0.utf8() else refuse("this line isn't UTF-8"))
   keyword = words.first() else return
   rest = words[1..]
