@@ -1,5 +1,5 @@
 #!/bin/sh
-# Runs the built program, $PROGRAM, at full size. The last three runs take a few seconds each, and
+# Runs the built program, $PROGRAM, at full size. The last four runs take a few seconds each, and
 # the others well under one, so the time limits leave room for a slow machine.
 set -eu
 . "$(dirname "$0")/unflushed.sh"
@@ -44,3 +44,17 @@ expect_text 'Disks: 289,270 tried'
 unflushed 8 newest > largest.routine
 check 60 1 largest.routine --sectors 64 --saves 32 --limit 100
 expect_text 'Save 32 has too many states to finish'
+
+# Every list is full of flushes, so the most saves are explored again for each of 112 lines.
+{
+  printf 'copy a\ncopy b\n'
+  for copy in a b a b a b a b; do
+    printf 'save\nwrite %s\n' "$copy"
+    for _ in $(seq 14); do echo flush; done
+    echo confirm
+  done
+  echo 'load whole a b'
+} > flushes.routine
+check 45 0 flushes.routine --sectors 10 --saves 32 --spare-flushes
+expect_text 'Disks: 65,537 tried'
+[ "$(grep -c 'is spare' out)" = 112 ] || { echo "expected 112 spare flushes: $(cat out)"; exit 1; }
