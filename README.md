@@ -40,6 +40,7 @@ Run that replay to see it again, or take out a fault and watch the save survive:
 | `--saves` | 3, or more for a file with 3 lists or more | How many times the game is saved, from 1 to 32 |
 | `--sectors` | 6 | How many sectors of 64 bytes the game fills, from 2 to 64 |
 | `--limit` | 1,000,000 | The most states that `check` tries for a cut after any one step |
+| `--spare-flushes` | Off | Has `check` name the flushes that a safe file could do without |
 
 Each pending sector about doubles a cut's states. Past the limit, `check` tries those with the fewest stale sectors, and names the save as unfinished.
 
@@ -110,6 +111,38 @@ A file may have up to 8 places, 8 lists of 1 to 16 steps, and 8 load lines. It n
 
 `--limit` is for each step, so a long file that seldom flushes can take many minutes. Start with `--sectors 2 --limit 1000`.
 
+## Which flushes can go
+Every flush stalls the game. With `--spare-flushes`, `check` names those that a safe file could do without. This is examples/twice.routine:
+
+    # Write the main copy and then a backup, with one flush too many.
+    copy main
+    copy backup
+
+    save
+      write main
+      flush
+      flush
+      write backup
+      flush
+      confirm
+
+    load whole main
+    load whole backup
+
+`crash-explorer check examples/twice.routine --spare-flushes` prints:
+
+    == examples/twice.routine: safe
+    From a file, over 3 saves.
+    Disks: 446 tried, 0 failed, 15 skipped as duplicates.
+    The flush on line 7 is spare.
+    The flush on line 8 is spare.
+
+A `flush` line is spare if no power cut would lose progress were it skipped in every save that takes its list. One in a list that no save takes isn't spare. If there's none to name, the report says "No spare flush was found." The counts are those of the file as written, and built-in routines and files that aren't safe are reported as usual.
+
+**Two spare flushes can't always both go.** Each is judged alone, with all the others kept. Take out both of those above, and the routine loses progress. So take out one, and check again.
+
+The answer is for the run's own `--saves`, `--sectors` and `--limit`. With too few saves, a flush that a later save needs can be spare. Skipping a flush can also leave a cut with more states than the limit, and then that flush isn't named, so a higher limit may find more. Each flush can take as long to judge as the file took to check, or longer.
+
 ## How it works
 Pending writes can vanish, tear and land in any order, so each sector independently ends up with its flushed bytes or those of one pending write. src/walk.stet goes through those combinations by changing one entry at a time in a table over shared sector contents. A duplicate is recognized by asking whether an earlier cut could leave the same disk, so no disk is stored or hashed, and memory doesn't grow with their number.
 
@@ -119,6 +152,7 @@ For a routine that a file can't describe, write its `save` and `load` in src/rou
 These hold for runs that end without a panic. A disk is one that a cut *could leave* if each sector holds what it did at the last completed flush, or what a pending write puts there.
 
 - **Safe means safe.** If a routine's verdict is "safe", no crash loses progress, whatever its cut and its faults. `check` only exits with 0 if that's so of every routine that it ran, on a game with the given `--saves` and `--sectors`. That the routine is handed each of those saves is only tested.
+- **Spare means spare.** If a flush is found spare, one of the saves takes its list, and no crash loses progress when the file is run without it, on the same saves and sectors. Its line holds a `flush` in the file's text. Spare flushes are looked for just when they're asked for and a file is safe, and that changes none of its other findings. That every spare flush is found, in the file's order, and that skipping one keeps the other steps as they were, is only tested.
 - **Failures are real and minimal.** Each failure that's handed to the report can happen, and does the harm that it's labeled with when it's replayed with the routine's loader. Without any one of its faults, it does none. The verdict is "loses progress" exactly if there's such a failure.
 - **No disk is missed.** The search only tries disks that a cut could leave, and tries them all unless it lists that cut as unfinished. It only skips a disk that it has already tried with the same save confirmed. If one of a finished cut's disks loses progress, there's at least one failure to show.
 - **No flush is undone,** on a disk that's tried or one that's replayed. Once a flush has followed a write, its sectors hold that write or a later one, and a fault on it is refused.
@@ -130,7 +164,7 @@ These hold for runs that end without a panic. A disk is one that a cut *could le
 - **A file's save takes just its list's steps,** in order, with the lists taken in turn. Each write has its name, and covers just the sectors that it names. The bytes that it writes are only tested.
 - **A file's loader follows the ranking.** Given a line's copies, their numbers and whether each checksum fits, it picks just the copy that HOW says, if there is one, and the first line to take a copy decides. Following pointers, and reading headers and the copy's bytes, are only tested.
 
-Apart from those last three, the proofs start at the recorded trace and the loader's answer, so they cover files too. They stop at the findings that the report is written from, and don't cover the built-in routines, reading a disk's bytes, the command line or the wording of any printed text.
+Apart from those last three and the flushes' lines, the proofs start at the recorded trace and the loader's answer, so they cover files too. They stop at the findings that the report is written from, and don't cover the built-in routines, reading a disk's bytes, the command line or the wording of any printed text.
 
 ## What's only tested
 - The disks that a cut could leave are those that brute force reaches, by trying every order and every tear. That's compared on generated traces of three and six sectors, on every trace of four steps from a small set, and on each routine's own trace for small games.
@@ -146,6 +180,7 @@ Apart from those last three, the proofs start at the recorded trace and the load
 - Generated files save and load as a plain model of the format does. With a stray word in one, it's run or refused, and nothing panics.
 - Each built-in routine, written as a file, gets the same verdict. It gets the same counts and failures too, apart from the journals, whose markers hold no save number as a file's headers do.
 - Each kind of bad file is refused at the right line, and a replay command runs in a real shell, whatever the path.
+- The flushes that are named are just those that brute force can do without, within the limit, on generated variants of four sound routines. The option adds nothing to a report but its own lines.
 - The shrinker's shortcuts don't change what a crash shrinks to.
 - The built program's speed (test/speed.sh, and slow/most_saves.sh for the longest file).
 

@@ -783,3 +783,19 @@ test "the README shows the example file, and what checking it prints" with scena
     expect run_command("check hasty.routine").stdout.contains("LOSES PROGRESS in 3 ways\n")
   })
 }
+
+const twice: Str = embed "../examples/twice.routine"
+
+test "the README shows two spare flushes that can't both go" with scenarios {
+  with_tool(() => {
+    write_file("examples/twice.routine", twice)
+    result = run_command("check examples/twice.routine --spare-flushes")
+    expect result.exit_code == 0 and result.stdout.count("is spare") == 2
+    expect readme.contains(indented(twice)) and readme.contains(indented(result.stdout))
+
+    for (kept, exit_code) in [("  flush\n", 0), ("", 1)] {
+      write_file("fewer.routine", twice.replace("  flush\n  flush\n", kept))
+      expect Int(run_command("check fewer.routine").exit_code) == exit_code
+    }
+  })
+}
