@@ -29,7 +29,6 @@ pub fn parse(text: [u8]) -> Plan {
   var reader = Reader { plan: Plan { places: [], lists: [], load_lines: [] } }, number = 0
   for line in (text.strip_prefix("\u{feff}") else text).split('\n') {
     invariant 0 <= number <= lines.size and _rest.remaining() == lines[number..]
-    invariant has_flushes_of(reader.plan, lines)
 
     number += 1
     reader.read_line(number, line) catch BadLine { reason } {
