@@ -77,7 +77,8 @@ pub fn Search.new(trace: Trace, limit: Int) -> Search {
 pub fn Search.image(self) -> [Content] { @walk.image }
 
 // Moves to the next state that isn't a duplicate, or returns false if there's none left.
-pub fn Search.next(edit self) -> Bool {
+// It's inline, as it runs for every disk and wouldn't be inlined in two callers otherwise.
+pub inline fn Search.next(edit self) -> Bool {
   claim identical(@trace, old @trace)
   claim @visits
     == if result { old @visits + [Visit { cut: @cut, image: @image() }] } else { old @visits }
