@@ -109,7 +109,7 @@ A timeline calls a write by its words after `write`, unless the line ends with `
 
 A file may have up to 8 places, 8 lists of 1 to 16 steps, and 8 load lines. It needs a `confirm` somewhere, and a load line. Any other file, or one that can't be read, is refused, and no routine is run. The message says why, and gives the path, as `PATH:LINE` if a line is at fault.
 
-`--limit` is for each step, so a long file that seldom flushes can take many minutes. Start with `--sectors 2 --limit 1000`.
+`--limit` is for each step, so a long file that seldom flushes can take many minutes. Start with `--sectors 2 --limit 1000`, but don't stop at that run's "safe": so small a game can hide a bug.
 
 ## Which flushes can go
 Every flush stalls the game. With `--spare-flushes`, `check` names those that a safe file could do without. This is examples/twice.routine:
@@ -149,29 +149,38 @@ Pending writes can vanish, tear and land in any order, so each sector independen
 For a routine that a file can't describe, write its `save` and `load` in src/routines/, and add it to catalog.stet there.
 
 ## What's proved
-These hold for runs that end without a panic. A disk is one that a cut *could leave* if each sector holds what it did at the last completed flush, or what a pending write puts there.
+These hold for runs that end without a panic, and only for the run's own `--saves` and `--sectors`. A file that's safe, or a flush that's spare, may not be with more saves or a larger game. That can happen even at the default `--saves`, which may take a list only once.
 
-- **Safe means safe.** If a routine's verdict is "safe", no crash loses progress, whatever its cut and its faults. `check` only exits with 0 if that's so of every routine that it ran, on a game with the given `--saves` and `--sectors`. That the routine is handed each of those saves is only tested.
-- **Spare means spare.** If a flush is found spare, one of the saves takes its list, and no crash loses progress when the file is run without it, on the same saves and sectors. Its line holds a `flush` in the file's text. Spare flushes are looked for just when they're asked for and a file is safe, and that changes none of its other findings. That every spare flush is found, in the file's order, and that skipping one keeps the other steps as they were, is only tested.
-- **Failures are real and minimal.** Each failure that's handed to the report can happen, and does the harm that it's labeled with when it's replayed with the routine's loader. Without any one of its faults, it does none. The verdict is "loses progress" exactly if there's such a failure.
-- **No disk is missed.** The search only tries disks that a cut could leave, and tries them all unless it lists that cut as unfinished. It only skips a disk that it has already tried with the same save confirmed. If one of a finished cut's disks loses progress, there's at least one failure to show.
+A *trace* is the record of a routine's writes, flushes and confirmations. A *crash* is one power cut, with its faults. A cut *could leave* a disk if each sector holds what it did at the last completed flush, or what a pending write puts there.
+
+For every routine, built in or from a file:
+
+- **Safe means safe.** If the verdict is "safe", no crash loses progress. `check` only exits with 0 if that's so of every routine that it ran.
+- **Failures are real and minimal.** Each failure that's handed to the report can happen, and does the harm that it's labeled with when it's replayed. Without any one of its faults, the game loads properly. The verdict is "loses progress" exactly if there's such a failure.
+- **No disk is missed.** The search only tries disks that a cut could leave, and tries them all unless it lists that cut as unfinished. It only skips a disk that it has already tried with the same save confirmed. If one of a finished cut's disks loses progress, there's at least one failure to show. That the report has *each* way isn't proved.
 - **No flush is undone,** on a disk that's tried or one that's replayed. Once a flush has followed a write, its sectors hold that write or a later one, and a fault on it is refused.
-- **Faults do what the table says.** After a replay, each sector holds a pending write that wasn't lost or torn there, or what was flushed if there's none. That write is the last to land: none of the others waits for it, and unless it's late, none is newer. Every disk that a cut could leave is the replay of some crash.
-- **Harm is judged by the trace.** A load is harmless exactly if it's, byte for byte, a save no older than any that was confirmed before the cut, or if it finds nothing and nothing was confirmed. A real save is never called corrupt. The trace records each write's own bytes, and each flush and confirmation as it's made.
-- **A timeline's first step** is early enough: the steps before it have no pending write, and belong to no save after the last that they confirm.
-- **The exit code** for a set of verdicts is 0 if all are safe, 1 if any loses progress, and otherwise 3.
-- **Reading a file's text never panics,** whatever its bytes. What it accepts is within the limits, has a `confirm` and a load line, and only writes to places of the right kind. That it accepts every good file, and reads each line as it's meant, is only tested.
-- **A file's save takes just its list's steps,** in order, with the lists taken in turn. Each write has its name, and covers just the sectors that it names. The bytes that it writes are only tested.
-- **A file's loader follows the ranking.** Given a line's copies, their numbers and whether each checksum fits, it picks just the copy that HOW says, if there is one, and the first line to take a copy decides. Following pointers, and reading headers and the copy's bytes, are only tested.
+- **Faults do what the table says.** After a replay, each sector holds the last pending write to reach it, or what was flushed if none does. Writes that aren't late land in order, and a late one lands after the write that it waits for. Every disk that a cut could leave is the replay of some crash.
+- **Harm is judged exactly.** A load is harmless in just two cases: it's a real save, byte for byte, and no older than the last that was confirmed; or it finds nothing, and nothing was confirmed. A real save is never called corrupt.
+- **The trace is faithful.** It records each write's own bytes, and each flush and confirmation as it's made.
+- **A timeline starts early enough.** The steps that it leaves out have no pending write, and belong to no save after the last that they confirm.
+- **The exit code** is 0 if every verdict is safe, 1 if any loses progress, and otherwise 3.
 
-Apart from those last three and the flushes' lines, the proofs start at the recorded trace and the loader's answer, so they cover files too. They stop at the findings that the report is written from, and don't cover the built-in routines, reading a disk's bytes, the command line or the wording of any printed text.
+For routine files:
+
+- **Spare means spare.** If a flush is found spare, one of the saves takes its list, and no crash loses progress when the file is run without it. The line that's named holds a `flush`. That skipping a flush keeps the other steps as they were is only tested. So is finding every spare flush that can be judged within `--limit`, in the file's order.
+- **`--spare-flushes` changes no other finding.** Spare flushes are looked for just when they're asked for and the file is safe.
+- **Reading a file's text never panics,** whatever its bytes. What it accepts is within the limits, has a `confirm` and a load line, and only writes to places of the right kind. That it accepts every good file, and reads each line as it's meant, is only tested.
+- **A save takes just its list's steps,** in order, with the lists taken in turn. Each write has its name, and covers just the sectors that it names. The bytes that it writes are only tested.
+- **The loader follows the ranking.** Given a line's HOW, its copies, their numbers and which checksums fit, it picks just the copy that the table says, if there is one. The first line to take a copy decides. Gathering those facts from the line and the disk, pointers included, and reading the chosen copy, are only tested.
+
+The proofs don't cover the command line, any printed text, or reading a disk's bytes. Nor do they say that a built-in routine does what `list` says, or that a routine is handed each of the game's saves under the right number.
 
 ## What's only tested
 - The disks that a cut could leave are those that brute force reaches, by trying every order and every tear. That's compared on generated traces of three and six sectors, on every trace of four steps from a small set, and on each routine's own trace for small games.
 - The search ends, tries no disk twice between confirmations unless a cut was unfinished, and lists just the cuts that are over the limit. The proofs would let it give up on any cut, as long as it said so.
 - The counts of disks that were tried, failed and skipped.
-- Whatever the routine, each way that takes one lost write or one torn sector is reported, if its cut is finished and its disk isn't a duplicate. The proofs only promise one failure.
-- Only the simplest failing disks are shrunk, so a way that takes several faults can be hidden by another with the same harm. For the routines here, on small games, shrinking them all finds no other way.
+- Each way that takes one lost write or one torn sector is reported, if its cut is finished and its disk isn't a duplicate. The test leaves out failures that shrink to something else, and REVIEWS.md has a file where one of those goes unreported.
+- Only the simplest failing disks are shrunk, so a way that takes several faults can be hidden by another. For the routines here, on small games, shrinking them all finds no other way.
 - A replay agrees with a plain model of a disk, with many faults at once, and accepts just the faults that the model does. That settles the order of several late writes, which the proof leaves partly open.
 - Following a timeline by hand leaves the disk that was replayed, and its last lines say what the game loads from that.
 - The report gives each routine's verdict, tells each failure, and names just the saves that are too large.
