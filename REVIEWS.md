@@ -36,3 +36,40 @@ These follow the README and the notes, but could hurt a user. The worst is first
 5. **A long file that never flushes runs for minutes, and prints nothing until it ends.** `unflushed 2 whole` from test/unflushed.sh took 3.5 minutes, for 127 million disks.
 
 A second power cut can't be tried with this program, and the owner has ruled it out.
+
+## 2027-01-06, a second review, at 1a9d3ba
+One bug was found, which is akin to the one above: a report can leave out a harm that takes no fault at all. No wrong verdict or replay was found. As above, `;` stands for a line break, and options are the defaults unless they're given.
+
+### What was tried
+This review looked where the first didn't, with a new model of the disk and the game.
+
+- About 96,000 random replays on 16,000 files, with up to 32 saves, 64 sectors and 10 mixed faults, including chains of late writes. The exit codes, the refusals, each pending write's fate, the save that loads, and a corrupt game's rooms and gold all matched.
+- About 87,000 checks of 20,000 files, with `--limit` at a cut's size, just under it, and far below. Each named just the unfinished saves, with the right sizes, and none was wrongly called safe.
+- 40,000 variants of sound routines, of which the safe ones were run again with 20 saves and with 9 sectors. And 180,000 small files, for harms that a report leaves out.
+- The built-in routines, at sizes from 2 to 64 sectors and limits from 1 up. The slowest run took 19 s and under 15 MB, for 58 million disks. The report is the same on one core as on four.
+- Paths with `..` after a link, a loop of links, a slow pipe, one file named 5,000 times, a file of 5 million lines, and writes with huge names or terminal escapes in them.
+
+### Bug: a finished report leaves out a harm that the power cut alone does
+Save this as hide.routine, and run `crash-explorer check hide.routine`:
+
+    copy a
+    pointer p
+    save
+      write p blank
+      confirm
+      write p -> a
+      write a
+      flush
+    load whole p
+
+**The right answer** has a way titled "A confirmed save is rolled back". `replay hide.routine 8`, with no faults, says "The game loads save 1, though save 2 was confirmed", and SPEC.md asks for "each way progress gets lost". That disk is a duplicate, since `7 lost:6` leaves it too, so README.md's rule about one-fault ways doesn't cover it. But NOTES.md says that such a disk "is told by the first cut that leaves it", and here neither cut tells its harm.
+
+**The program** says "LOSES PROGRESS in 2 ways", and both are "All progress is gone", even with `--saves 32`. Yet with `--limit 1` it says "at least 3 ways", and shows the rollback. The verdict and the exit code are right.
+
+Losing everything can be left out too. With `copy a; save; write a header; confirm; flush; write a blank; load unchecked a`, the replay `4` finds no save, but the report has only corrupt progress.
+
+Try any fix for the first review's bug on these files as well, as the disk that's missed there isn't a duplicate.
+
+### Gaps for the owner to decide
+1. **The default `--saves` can call a needed flush spare even when every list confirms.** So the first review's gap 1 reaches ordinary routines. This is a rename with a fallback: `copy a; copy b; pointer p; save; write a; flush; write p -> a; flush; confirm; save; write b; flush; write p -> b; flush; confirm; load whole p; load whole a b`. The report says "The flush on line 12 is spare." Take that out and check again, as the README advises, and the file is still "safe". But with `--saves 4`, one lost write rolls back a confirmed save. Of about 15,400 variants that were safe at the default, 161 lost progress with 20 saves, and each of those showed it by the time every list had been taken twice. The tickets set the default, so this isn't a bug, but I'd have it take each list twice.
+2. **"At least 2 ways" can become "1 way" once the run is finished.** `copy a; save; write a; write a header; flush; confirm; load whole a` gets the first with `--limit 10`, and the second by default. The way that drops out, `6 lost:5`, is real. This follows from the notes' rules on duplicates, but a user who raises the limit expects to see more. It happened in about 3,000 of the 87,000 checks.
