@@ -765,6 +765,76 @@ test "--spare-flushes only adds its own lines, and only for a file that's safe" 
   })
 }
 
+const fallback_file = """
+  copy a
+  copy b
+  pointer p
+  save
+    write a
+    flush
+    write p -> a
+    flush
+    confirm
+  save
+    write b
+    flush
+    write p -> b
+    flush
+    confirm
+  load whole p
+  load whole a b
+  """
+
+test "a flush isn't spare if its list needs it the second time round" with scenarios {
+  with_tool(() => {
+    write_file("fallback.routine", fallback_file)
+    expect run_command("check fallback.routine --spare-flushes") == CommandResult {
+      stdout: """
+        == fallback.routine: safe
+        From a file, over 5 saves.
+        Disks: 646 tried, 0 failed, 20 skipped as duplicates.
+        No spare flush was found.
+
+        """,
+    }
+  })
+}
+
+test "check and replay both reach a loss in the last list's second turn" with scenarios {
+  with_tool(() => {
+    write_file("trimmed.routine", fallback_file.replace("write b\n  flush\n", "write b\n"))
+    expect run_command("check trimmed.routine") == CommandResult {
+      exit_code: 1,
+      stdout: """
+        == trimmed.routine: LOSES PROGRESS in 1 way
+        From a file, over 5 saves.
+        Disks: 900 tried, 1 failed, 272 skipped as duplicates.
+
+          1. A confirmed save is rolled back
+             ...  save 3 is confirmed and flushed
+              15  save 4  write b to sectors 7-13    VANISHES
+              16  save 4  write p -> b to sector 14  lands
+                  POWER CUT
+             The game loads save 2, though save 3 was confirmed.
+             Replay: crash-explorer replay trimmed.routine 16 lost:15 --saves 5 --sectors 6
+
+        """,
+    }
+
+    expect run_command("replay trimmed.routine 16 lost:15") == CommandResult {
+      exit_code: 1,
+      stdout: """
+        ...  save 3 is confirmed and flushed
+         15  save 4  write b to sectors 7-13    VANISHES
+         16  save 4  write p -> b to sector 14  lands
+             POWER CUT
+        The game loads save 2, though save 3 was confirmed.
+
+        """,
+    }
+  })
+}
+
 const readme: Str = embed "../README.md"
 const example: Str = embed "../examples/rename.routine"
 
