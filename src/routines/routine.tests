@@ -13,6 +13,31 @@ test "a file gets one more save than it has lists, and at least 3" {
   expect from_text("copy a;{"save;confirm;".repeat(lists)}load whole a").default_saves() == saves
 }
 
+// Each list writes its own copy, and then points at it.
+fn ring_lines(copies: [Text], loader: Str) -> List<Text> {
+  copies.map(name => "copy {name}")
+    + ["pointer p"]
+    + copies.flat_map(name => [
+      "save;write {name}",
+      "flush",
+      "write p -> {name}",
+      "flush",
+      "confirm",
+    ])
+    + [loader.replace("*", copies.join(" "))]
+}
+
+test "a file that's safe by default stays so with more saves, whichever step a ring goes without" {
+  copies = List.filled_by(each(2..=5), at => "c{at}")
+  lines = ring_lines(copies, each("load whole *", "load unchecked p", "load whole p;load whole *"))
+  for at, line in lines {
+    if line is not "flush" | "confirm" and not line.starts_with("write") { continue }
+    routine = from_text((lines[..at] + lines[at + 1..]).join(";"))
+    if findings_of(routine, routine.default_saves(), 2, 1000).verdict() != :safe { continue }
+    expect findings_of(routine, 32, 2, 1000).verdict() == :safe
+  }
+}
+
 fn in_place_text(how: Str) -> Text {
   "copy a;save;write a data as game data;write a header as header;flush;confirm;load {how} a"
 }
