@@ -12,7 +12,7 @@
 6. A few hundred thousand small disks are checked in seconds.
 7. A routine file is run exactly as written, or refused whole: each save does just its list's steps, and the loader follows just the load lines, seeing only the disk.
 8. Rules 1 to 6 hold for every file that's accepted, and no file crashes the program.
-9. A file with the same writes, flushes, confirmations and loader as a built-in routine gets the same counts and verdict.
+9. A file with the same writes, flushes, confirmations and loader as a built-in routine gets the same counts and verdict, at the same number of saves. By default a file gets twice as many saves as it has lists, and one more, and a built-in routine gets 3.
 10. A flush is only called spare if a save takes its list, and every disk was tried with just that line skipped, and none lost progress.
 11. `--spare-flushes` changes no routine's headline, counts or ways, nor the summary or the exit code. Without it, no flush is judged, so it costs nothing.
 12. Each line that's named as spare holds a `flush` in the file as it was written.

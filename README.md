@@ -37,7 +37,7 @@ Run that replay to see it again, or take out a fault and watch the save survive:
 
 | Option | Default | Meaning |
 |-|-|-|
-| `--saves` | 3, or more for a file with 3 lists or more | How many times the game is saved, from 1 to 32 |
+| `--saves` | 3, or for a file, twice its lists and one more | How many times the game is saved, from 1 to 32 |
 | `--sectors` | 6 | How many sectors of 64 bytes the game fills, from 2 to 64 |
 | `--limit` | 1,000,000 | The most states that `check` tries for a cut after any one step |
 | `--spare-flushes` | Off | Has `check` name the flushes that a safe file could do without |
@@ -72,8 +72,8 @@ Wherever `check` and `replay` take a routine, a word that ends in `.routine` is 
 `crash-explorer check examples/rename.routine` prints:
 
     == examples/rename.routine: safe
-    From a file, over 3 saves.
-    Disks: 388 tried, 0 failed, 12 skipped as duplicates.
+    From a file, over 5 saves.
+    Disks: 646 tried, 0 failed, 20 skipped as duplicates.
 
 Take out the first `flush` of each list, and it loses progress in 3 ways.
 
@@ -86,7 +86,7 @@ A file has places, then lists of steps, then load lines, with each item on its o
 | `copy NAME` | A header sector, with a save's number and that save's checksum, and then the game's sectors |
 | `pointer NAME` | One sector, which says only which copy it points at |
 
-**Steps.** The line `save` begins a list. Saves take the lists in turn, going round. Without `--saves`, a file gets one more save than it has lists, and at least 3, so that a bug in going round shows.
+**Steps.** The line `save` begins a list. Saves take the lists in turn, going round. Without `--saves`, a file gets twice as many saves as it has lists, and one more, in both `check` and `replay`. So every list is also tried on what its own last turn left. Built-in routines get 3, so give `--saves` to compare a file's counts with theirs.
 
 | Step | What it does |
 |-|-|
@@ -149,7 +149,7 @@ Pending writes can vanish, tear and land in any order, so each sector independen
 For a routine that a file can't describe, write its `save` and `load` in src/routines/, and add it to catalog.stet there.
 
 ## What's proved
-These hold for runs that end without a panic, and only for the run's own `--saves` and `--sectors`. A file that's safe, or a flush that's spare, may not be with more saves or a larger game. That can happen even at the default `--saves`, which may take a list only once.
+These hold for runs that end without a panic, and only for the run's own `--saves` and `--sectors`. A file that's safe, or a flush that's spare, may not be with more saves or a larger game. The default `--saves` takes each list twice, but isn't proved to be enough.
 
 A *trace* is the record of a routine's writes, flushes and confirmations. A *crash* is one power cut, with its faults. A cut *could leave* a disk if each sector holds what it did at the last completed flush, or what a pending write puts there.
 
@@ -187,7 +187,8 @@ The proofs don't cover the command line, any printed text, or reading a disk's b
 - Each replay command in the report prints the timeline above it and exits with 1, and loses no progress with any one fault taken out.
 - The sound routines are safe, and each broken one does the harm that's expected. Large games can't be finished, so there `slots` and `mirror` rest on a checksum of 96 bits.
 - Generated files save and load as a plain model of the format does. With a stray word in one, it's run or refused, and nothing panics.
-- Each built-in routine, written as a file, gets the same verdict. It gets the same counts and failures too, apart from the journals, whose markers hold no save number as a file's headers do.
+- Each built-in routine, written as a file and given as many saves, gets the same verdict. It gets the same counts and failures too, apart from the journals, whose markers hold no save number as a file's headers do.
+- A file that's safe at the default `--saves` is safe with 32. That's only tried on rings of 2 to 5 copies behind a pointer, with one step taken out.
 - Each kind of bad file is refused at the right line, and a replay command runs in a real shell, whatever the path.
 - The flushes that are named are just those that brute force can do without, within the limit, on generated variants of four sound routines. The option adds nothing to a report but its own lines.
 - The shrinker's shortcuts don't change what a crash shrinks to.

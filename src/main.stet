@@ -20,7 +20,7 @@ import ./timeline
 // Tries the disk states that a power cut could leave during a game save, and shows each way that
 // progress gets lost.
 data Options {
-  // how many times the game is saved (3 by default, or one more than a file's lists if that's more)
+  // how many times the game is saved (3 by default, or for a file, twice its lists and one more)
   saves: SaveCount?,
   sectors: SectorCount = 6,  // how many sectors the game's data fills
   command: Command,

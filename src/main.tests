@@ -216,8 +216,8 @@ test "a sound file is reported as safe" with scenarios {
     expect run_command("check rename.routine") == CommandResult {
       stdout: """
         == rename.routine: safe
-        From a file, over 3 saves.
-        Disks: 388 tried, 0 failed, 12 skipped as duplicates.
+        From a file, over 5 saves.
+        Disks: 646 tried, 0 failed, 20 skipped as duplicates.
 
         """,
     }
@@ -249,8 +249,8 @@ test "a file's writes that are called the same are one kind" with scenarios {
       exit_code: 1,
       stdout: """
         == hasty.routine: LOSES PROGRESS in 3 ways
-        From a file, over 3 saves.
-        Disks: 49 tried, 14 failed, 30 skipped as duplicates.
+        From a file, over 5 saves.
+        Disks: 81 tried, 28 failed, 50 skipped as duplicates.
 
           1. All progress is gone
              ...  save 1 is confirmed and flushed
@@ -258,7 +258,7 @@ test "a file's writes that are called the same are one kind" with scenarios {
                6  save 2  write pointer to sector 6        lands
                   POWER CUT
              The game finds no save, though save 1 was confirmed.
-             Replay: crash-explorer replay hasty.routine 6 lost:5 --saves 3 --sectors 2
+             Replay: crash-explorer replay hasty.routine 6 lost:5 --saves 5 --sectors 2
 
           2. All progress is gone
              ...  save 2 is confirmed and flushed
@@ -266,7 +266,7 @@ test "a file's writes that are called the same are one kind" with scenarios {
               10  save 3  write pointer to sector 6        lands
                   POWER CUT
              The game finds no save, though save 2 was confirmed.
-             Replay: crash-explorer replay hasty.routine 10 torn:9:0 --saves 3 --sectors 2
+             Replay: crash-explorer replay hasty.routine 10 torn:9:0 --saves 5 --sectors 2
 
           3. A confirmed save is rolled back
              ...  save 2 is confirmed and flushed
@@ -274,7 +274,7 @@ test "a file's writes that are called the same are one kind" with scenarios {
               10  save 3  write pointer to sector 6        lands
                   POWER CUT
              The game loads save 1, though save 2 was confirmed.
-             Replay: crash-explorer replay hasty.routine 10 lost:9 --saves 3 --sectors 2
+             Replay: crash-explorer replay hasty.routine 10 lost:9 --saves 5 --sectors 2
 
         """,
     }
@@ -309,9 +309,9 @@ test "a file gets enough saves for a bug in going round to show" with scenarios 
     expect run_command("check ring.routine --sectors 2") == CommandResult {
       exit_code: 1,
       stdout: """
-        == ring.routine: LOSES PROGRESS in 1 way
-        From a file, over 4 saves.
-        Disks: 33 tried, 1 failed, 8 skipped as duplicates.
+        == ring.routine: LOSES PROGRESS in 2 ways
+        From a file, over 7 saves.
+        Disks: 57 tried, 10 failed, 14 skipped as duplicates.
 
           1. A confirmed save is rolled back
              ...  save 3 is confirmed and flushed
@@ -320,7 +320,15 @@ test "a file gets enough saves for a bug in going round to show" with scenarios 
               12  save 4  confirm to the player
                   POWER CUT
              The game loads save 3, though save 4 was confirmed.
-             Replay: crash-explorer replay ring.routine 12 --saves 4 --sectors 2
+             Replay: crash-explorer replay ring.routine 12 --saves 7 --sectors 2
+
+          2. A confirmed save is rolled back
+             ...  save 4 is confirmed and flushed
+              13  save 5  write b to sectors 3-5  flushed
+              14  save 5  flush
+                  POWER CUT
+             The game loads save 3, though save 4 was confirmed.
+             Replay: crash-explorer replay ring.routine 14 --saves 7 --sectors 2
 
         """,
     }
@@ -443,12 +451,12 @@ test "--saves counts for every routine, and otherwise each has its own default" 
   with_tool(() => {
     write_file("long.routine", "copy a\n{"save\nconfirm\n".repeat(4)}load whole a")
     mixed = run_command("check long.routine in-place --sectors 2").stdout
-    expect mixed.contains("From a file, over 5 saves.\n")
-    expect mixed.contains("replay long.routine 1 --saves 5 --sectors 2\n")
+    expect mixed.contains("From a file, over 9 saves.\n")
+    expect mixed.contains("replay long.routine 1 --saves 9 --sectors 2\n")
     expect mixed.contains(run_command("check in-place --sectors 2").stdout)
     expect run_command("check long.routine --saves 1").stdout
       .contains("From a file, over 1 save.\n")
-    expect run_command("replay long.routine 6") == refusal("there's no step 6, as the last is 5")
+    expect run_command("replay long.routine 10") == refusal("there's no step 10, as the last is 9")
     expect run_command("replay long.routine 4 --saves 3")
       == refusal("there's no step 4, as the last is 3")
   })

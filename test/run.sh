@@ -33,6 +33,7 @@ expect_text err 'the output is incomplete'
 
 expect_exit 0 "$PROGRAM" --help
 expect_text out usage
+expect_text out 'twice its lists and one more'
 
 # Whatever a file is called, its replay command runs in a real shell as it's shown.
 mkdir bin

@@ -7,7 +7,7 @@ import ./plan { Plan }
 
 pub type Routine = built_in(BuiltIn) | file(path: Text, plan: Plan)
 
-const usual_saves = 3
+const built_in_saves = 3
 
 // Returns the word that names it on the command line.
 pub fn Routine.title(self) -> Text {
@@ -24,11 +24,12 @@ pub fn Routine.summary(self, save_count: Int) -> Text {
   }
 }
 
-// A file gets one more save than it has lists, so that a bug in going round shows.
+// A list's first turn may only write to blank places, so a file takes each list twice. One more
+// save shows any harm that the last list leaves for the next.
 pub fn Routine.default_saves(self) -> SaveCount {
   match self {
-    :built_in(_) => usual_saves
-    :file(_, plan) => max(plan.lists.size + 1, usual_saves)
+    :built_in(_) => built_in_saves
+    :file(_, plan) => 2 * plan.lists.size + 1
   }
 }
 

@@ -8,8 +8,8 @@ fn from_text(lines: Str) -> Routine {
   :file("my.routine", plan_text.parse(lines.replace(";", "\n")))
 }
 
-test "a file gets one more save than it has lists, and at least 3" {
-  (lists, saves) = each((1, 3), (2, 3), (3, 4), (8, 9))
+test "a file gets twice as many saves as it has lists, and one more" {
+  (lists, saves) = each((1, 3), (2, 5), (3, 7), (8, 17))
   expect from_text("copy a;{"save;confirm;".repeat(lists)}load whole a").default_saves() == saves
 }
 
