@@ -843,6 +843,80 @@ test "check and replay both reach a loss in the last list's second turn" with sc
   })
 }
 
+const three_file = """
+  copy a
+  copy b
+  copy c
+  save
+    write a
+    flush
+    write b
+    flush
+    write c
+    flush
+    confirm
+  load whole a b c
+  """
+
+test "a flush with too many states to judge is named among the spare ones" with scenarios {
+  with_tool(() => {
+    write_file("three.routine", three_file)
+    expect run_command("check three.routine --sectors 9 --spare-flushes") == CommandResult {
+      stdout: """
+        == three.routine: safe
+        From a file, over 3 saves.
+        Disks: 4,603 tried, 0 failed, 18 skipped as duplicates.
+        The flush on line 6 has too many states to judge: 1,048,576 without it, and --limit is 1,000,000.
+        The flush on line 8 has too many states to judge: 1,048,576 without it, and --limit is 1,000,000.
+        The flush on line 10 is spare.
+
+        """,
+    }
+  })
+}
+
+test "a flush is needed if skipping it loses progress, even at an unfinished cut" with scenarios {
+  with_tool(() => {
+    write_file("three.routine", three_file)
+    write_file(
+      "two.routine",
+      """
+        copy a
+        copy b
+        save
+          write a
+          flush
+          write b
+          flush
+          confirm
+        load whole a b
+        """,
+    )
+    result = run_command("check three.routine two.routine --limit 1000 --spare-flushes")
+    expect result == CommandResult {
+      stdout: """
+        == three.routine: safe
+        From a file, over 3 saves.
+        Disks: 667 tried, 0 failed, 18 skipped as duplicates.
+        The flush on line 6 has too many states to judge: 16,384 without it, and --limit is 1,000.
+        The flush on line 8 has too many states to judge: 16,384 without it, and --limit is 1,000.
+        The flush on line 10 has too many states to judge: 8,192 without it, and --limit is 1,000.
+
+        == two.routine: safe
+        From a file, over 3 saves.
+        Disks: 446 tried, 0 failed, 12 skipped as duplicates.
+        No spare flush was found.
+
+        == Summary
+        routine        disks  failed  verdict
+        three.routine    667       0  safe
+        two.routine      446       0  safe
+
+        """,
+    }
+  })
+}
+
 const readme: Str = embed "../README.md"
 const example: Str = embed "../examples/rename.routine"
 
