@@ -1,7 +1,7 @@
 # Notes
 
 ## Open questions about the spec
-- **Should the report say when `--spare-flushes` can't finish judging a flush?** Skipping a flush leaves more writes pending, so a cut can pass `--limit` though the routine as written finishes. That flush isn't named, as it may be needed. We take it that no line is printed about it: the ticket gives the report's lines, "No spare flush was found." stays true, and rule 5 is about the saves as written. So a higher limit can find more spare flushes, which the README says.
+None.
 
 ## Rules that must always hold
 1. The disks that are tried are exactly those that a power cut could leave: the same ones that brute force reaches.
@@ -15,7 +15,8 @@
 9. A file with the same writes, flushes, confirmations and loader as a built-in routine gets the same counts and verdict, at the same number of saves. By default a file gets twice as many saves as it has lists, and one more, and a built-in routine gets 3.
 10. A flush is only called spare if a save takes its list, and every disk was tried with just that line skipped, and none lost progress.
 11. `--spare-flushes` changes no routine's headline, counts or ways, nor the summary or the exit code. Without it, no flush is judged, so it costs nothing.
-12. Each line that's named as spare holds a `flush` in the file as it was written.
+12. Each line that `--spare-flushes` names holds a `flush` in the file as it was written.
+13. With `--spare-flushes`, each flush that a safe file's saves take is either named, as spare or as having too many states to judge, or really needed: some crash loses progress without it.
 
 The owner has settled how these are to be read:
 - The power cut itself isn't one of a failure's faults. A fault is something that happens to a pending write, so a failure can have none, if the cut alone does the harm.

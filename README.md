@@ -137,11 +137,15 @@ Every flush stalls the game. With `--spare-flushes`, `check` names those that a 
     The flush on line 7 is spare.
     The flush on line 8 is spare.
 
-A `flush` line is spare if no power cut would lose progress were it skipped in every save that takes its list. One in a list that no save takes isn't spare. If there's none to name, the report says "No spare flush was found." The counts are those of the file as written, and built-in routines and files that aren't safe are reported as usual.
+A `flush` line is spare if no power cut would lose progress were it skipped in every save that takes its list. One in a list that no save takes isn't spare. The counts are those of the file as written, and built-in routines and files that aren't safe are reported as usual.
 
 **Two spare flushes can't always both go.** Each is judged alone, with all the others kept. Take out both of those above, and the routine loses progress. So take out one, and check again.
 
-The answer is for the run's own `--saves`, `--sectors` and `--limit`. With too few saves, a flush that a later save needs can be spare. Skipping a flush can also leave a cut with more states than the limit, and then that flush isn't named, so a higher limit may find more. Each flush can take as long to judge as the file took to check, or longer.
+The answer is for the run's own `--saves`, `--sectors` and `--limit`. With too few saves, a flush that a later save needs can be spare. Skipping a flush can also leave a cut with more states than the limit. If any disk that's tried then loses progress, the flush is needed, and gets no line. Otherwise it's named among the spare ones, in the file's order:
+
+    The flush on line 6 has too many states to judge: 4,194,304 without it, and --limit is 1,000,000.
+
+That number is the largest cut's in any save, so a limit that high settles it. The report says "No spare flush was found." only if no flush gets either kind of line. Each flush can take as long to judge as the file would take to check without it, which can be far longer than with it.
 
 ## How it works
 Pending writes can vanish, tear and land in any order, so each sector independently ends up with its flushed bytes or those of one pending write. src/walk.stet goes through those combinations by changing one entry at a time in a table over shared sector contents. A duplicate is recognized by asking whether an earlier cut could leave the same disk, so no disk is stored or hashed, and memory doesn't grow with their number.
@@ -167,7 +171,8 @@ For every routine, built in or from a file:
 
 For routine files:
 
-- **Spare means spare.** If a flush is found spare, one of the saves takes its list, and no crash loses progress when the file is run without it. The line that's named holds a `flush`. That skipping a flush keeps the other steps as they were is only tested. So is finding every spare flush that can be judged within `--limit`, in the file's order.
+- **Spare means spare.** If a flush is found spare, one of the saves takes its list, and no crash loses progress when the file is run without it. Each line that's named holds a `flush`. That skipping a flush keeps the other steps as they were is only tested.
+- **A flush that isn't named is needed.** If spare flushes are looked for, each flush that the saves take is handed to the report, or else some crash loses progress without it. That a flush is only left unjudged when `--limit` is the reason is only tested, as are its number of states and the order of the lines.
 - **`--spare-flushes` changes no other finding.** Spare flushes are looked for just when they're asked for and the file is safe.
 - **Reading a file's text never panics,** whatever its bytes. What it accepts is within the limits, has a `confirm` and a load line, and only writes to places of the right kind. That it accepts every good file, and reads each line as it's meant, is only tested.
 - **A save takes just its list's steps,** in order, with the lists taken in turn. Each write has its name, and covers just the sectors that it names. The bytes that it writes are only tested.
@@ -190,8 +195,8 @@ The proofs don't cover the command line, any printed text, or reading a disk's b
 - Each built-in routine, written as a file and given as many saves, gets the same verdict. It gets the same counts and failures too, apart from the journals, whose markers hold no save number as a file's headers do.
 - A file that's safe at the default `--saves` is safe with 32. That's only tried on rings of 2 to 5 copies behind a pointer, with one step taken out.
 - Each kind of bad file is refused at the right line, and a replay command runs in a real shell, whatever the path.
-- The flushes that are named are just those that brute force can do without, within the limit, on generated variants of four sound routines. The option adds nothing to a report but its own lines.
+- The flushes that are called spare are just those that brute force can do without, within the limit, on generated variants of four sound routines. One with too many states to judge gets the size of brute force's largest cut. The option adds nothing to a report but its own lines.
 - The shrinker's shortcuts don't change what a crash shrinks to.
 - The built program's speed (test/speed.sh, and slow/most_saves.sh for the longest file).
 
-At run time, every replay checks that its faults can happen, and the shrinker checks that the crash it's given loses progress.
+At run time, every replay checks that its faults can happen, and the shrinker checks that the crash it's given loses progress. The crash that shows a flush to be needed is replayed and checked in the same way.

@@ -3,13 +3,13 @@ import ./crash { Crash }
 import ./explore { Findings }
 import ./session { Session }
 import ./shrink
-import ./spare
+import ./spare { NamedFlush }
 
-// `spare_flushes` has their lines, or is none if they weren't looked for.
+// `named_flushes` is none if spare flushes weren't looked for.
 pub type Checked {
   pub readonly session: Session,
   pub readonly findings: Findings,
-  pub readonly spare_flushes: List<Int>?,
+  pub readonly named_flushes: List<NamedFlush>?,
 }
   // Every failure replays with the routine's own loader, and needs each of its faults.
   claim every failure in @findings.failures {
@@ -20,14 +20,24 @@ pub type Checked {
   // No crash at all loses progress with a routine that's called safe.
   claim if @findings.verdict() == :safe { survives_every_crash(@session) }
   // Nor does any if a flush that's called spare is skipped.
-  claim if @spare_flushes is some(lines) {
-    every line in lines { spare.is_spare(@session, line) }
+  claim if @named_flushes is some(flushes) {
+    every flush in flushes {
+      if flush.remark == :spare { spare.is_spare(@session, flush.line) }
+    }
+  }
+  // Each flush that a save takes is either named or really needed.
+  claim if @named_flushes is some(flushes) {
+    every line: Int {
+      if spare.is_taken(@session, line) {
+        flushes.any(flush => flush.line == line) or spare.is_needed(@session, line)
+      }
+    }
   }
 
 // Spare flushes are only looked for if they're wanted, and the routine is a file that's safe.
 pub fn Checked.new(take session: Session, limit: Int, wants_spare: Bool = false) -> Checked {
   claim identical(result.session, session)
-  claim (result.spare_flushes is not none)
+  claim (result.named_flushes is not none)
     == (wants_spare and session.routine is :file(_, _) and result.findings.verdict() == :safe)
 
   // Looking for them changes nothing else.
@@ -35,8 +45,8 @@ pub fn Checked.new(take session: Session, limit: Int, wants_spare: Bool = false)
 
   findings = findings_of(session, limit)
   looks = wants_spare and session.routine is :file(_, _) and findings.verdict() == :safe
-  spare_flushes: List<Int>? = if looks { spare.flush_lines(session, limit) } else { none }
-  Checked { session, findings, spare_flushes }
+  named_flushes: List<NamedFlush>? = if looks { spare.named_flushes(session, limit) } else { none }
+  Checked { session, findings, named_flushes }
 }
 
 fn findings_of(session: Session, limit: Int) -> Findings {

@@ -80,30 +80,42 @@ pub fn explore(trace: Trace, limit: Int, load: pure fn([Content]) -> Loaded) -> 
   }
 }
 
-// Says whether `explore` would find the trace safe. It stops at the first sign that it isn't, and
-// shrinks nothing.
-pub fn is_safe(trace: Trace, limit: Int, load: pure fn([Content]) -> Loaded) -> Bool {
+pub type Outcome = loss(Failure) | no_loss(Coverage)
+
+// Tries the same disks as `explore`, but stops at the first that loses progress, and shrinks
+// nothing.
+pub fn find_loss(trace: Trace, limit: Int, load: pure fn([Content]) -> Loaded) -> Outcome {
   require limit > 0
-  claim if result {
+  claim if result is :no_loss(coverage) {
     every cut in 0..=trace.steps.size {
       every image: Image {
-        if trace.can_leave(cut, image) { load(image).harm(trace.confirmed_save(cut)) is none }
+        if trace.can_leave(cut, image) and not coverage.is_unfinished(cut) {
+          load(image).harm(trace.confirmed_save(cut)) is none
+        }
       }
     }
   }
 
+  claim if result is :loss(Failure { crash, harm }) {
+    crash.is_possible(trace) and shrink.harm_of(crash, trace, load) == harm
+  }
+
   confirmed_at = List.filled_by(trace.steps.size + 1, cut => trace.confirmed_save(cut))
   var search = Search.new(trace, limit)
-  while search.next() and search.coverage.unfinished.is_empty() {
+  while search.next() {
     invariant every visit in search.visits {
       visit.cut <= trace.steps.size
         and load(visit.image).harm(trace.confirmed_save(visit.cut)) is none
     }
 
-    if load(search.image()).harm(confirmed_at[search.cut]) is not none { return false }
+    if load(search.image()).harm(confirmed_at[search.cut]) is not none {
+      crash = Crash.explaining(trace, search.cut, search.image())
+      harm = shrink.harm_of(crash, trace, load) else panic("the crash leaves this very disk")
+      return :loss(Failure { crash, harm })
+    }
   }
 
-  search.coverage.unfinished.is_empty()
+  :no_loss(search.coverage)
 }
 
 // A failing state, apart from which sectors of its writes are missing. If two long writes have to

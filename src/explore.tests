@@ -26,15 +26,18 @@ test "whatever the loader, each failing state is counted, and something is repor
 
 type SmallLimit = Int where 1 <= it <= 30
 
-test "is_safe agrees with the verdict, whichever disk is bad and whichever cut is too large" (
+test "find_loss agrees with explore, whichever disk is bad and whichever cut is too large" (
   moves: Moves,
   limit: SmallLimit,
 ) {
   trace = sketch(sector_count, script(moves))
   disks = Set.of(disks_to_try(sector_count, events_of(moves)).0.map(((_, letters)) => letters))
   for bad in disks.keys() + ["no such disk"] {
-    expect is_safe(trace, limit, image => bad_at(bad, trace, image))
-      == (explore(trace, limit, image => bad_at(bad, trace, image)).verdict() == :safe)
+    findings = explore(trace, limit, image => bad_at(bad, trace, image))
+    match find_loss(trace, limit, image => bad_at(bad, trace, image)) {
+      :loss(_) => expect findings.verdict() == :loses_progress
+      :no_loss(coverage) => expect findings == Findings { coverage, failing: 0, failures: [] }
+    }
   }
 }
 

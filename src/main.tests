@@ -758,7 +758,11 @@ test "--spare-flushes only adds its own lines, and only for a file that's safe" 
   // The file is unfinished at the first limit, and skipping a flush leaves it so at the second.
   (limit, added) = each(
     (3, ""),
-    (7, "No spare flush was found.\n"),
+    (
+      7,
+      "The flush on line 7 has too many states to judge: 8 without it, and --limit is 7.\n"
+        + "The flush on line 15 has too many states to judge: 8 without it, and --limit is 7.\n",
+    ),
     (8, "The flush on line 7 is spare.\nThe flush on line 15 is spare.\n"),
   )
   others = each("", "slots odd.routine in-place")

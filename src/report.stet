@@ -6,6 +6,7 @@ import ./crash { Crash }
 import ./explore { Findings }
 import ./notation
 import ./session { Session }
+import ./spare { NamedFlush }
 import ./states { Unfinished }
 import ./timeline
 
@@ -17,7 +18,7 @@ pub fn write(results: [Checked], limit: Int) -> Text {
 }
 
 fn section(checked: Checked, limit: Int) -> Text {
-  Checked { session, findings, spare_flushes } = checked
+  Checked { session, findings, named_flushes } = checked
   coverage = findings.coverage
   var text = "== {session.routine.title()}: {headline(findings)}\n"
   text.add("{session.routine.summary(session.game.saves.size)}.\n")
@@ -25,7 +26,7 @@ fn section(checked: Checked, limit: Int) -> Text {
     "Disks: {coverage.visited.with_commas()} tried, {findings.failing.with_commas()} failed, "
   )
   text.add("{coverage.duplicates.with_commas()} skipped as duplicates.\n")
-  if spare_flushes is some(lines) { text.add(spare_text(lines)) }
+  if named_flushes is some(flushes) { text.add(spare_text(flushes, limit)) }
   for save, cuts in coverage.unfinished.group_by(each => session.trace.steps[each.cut - 1].save) {
     text.add(unfinished_text(save, cuts, limit))
   }
@@ -54,18 +55,28 @@ fn headline(findings: Findings) -> Text {
   }
 }
 
-fn spare_text(lines: [Int]) -> Text {
-  if lines.is_empty() { return "No spare flush was found.\n" }
-  lines.map(line => "The flush on line {line} is spare.\n").join("")
+fn spare_text(flushes: [NamedFlush], limit: Int) -> Text {
+  if flushes.is_empty() { return "No spare flush was found.\n" }
+  flushes.map(flush => flush_text(flush, limit)).join("")
+}
+
+fn flush_text(flush: NamedFlush, limit: Int) -> Text {
+  match flush.remark {
+    :spare => "The flush on line {flush.line} is spare.\n"
+    :too_many_states(count) => "The flush on line {flush.line} has too many states to judge: "
+      + "{count_text(count)} without it, and --limit is {limit.with_commas()}.\n"
+  }
 }
 
 // Names the save's largest cut, since a limit that covers that one will finish the save.
 fn unfinished_text(save: Size, cuts: [Unfinished], limit: Int) -> Text {
-  largest = cuts.max_by(each => (each.state_count is none, each.state_count else 0))
-    else panic("a group isn't empty")
-  count = if largest.state_count is some(n) { n.with_commas() } else { "over 9 quintillion" }
-  "Save {save} has too many states to finish: {count} after step {largest.cut}, "
-    + "and --limit is {limit.with_commas()}.\n"
+  largest = states.largest(cuts) else panic("a group isn't empty")
+  "Save {save} has too many states to finish: {count_text(largest.state_count)} "
+    + "after step {largest.cut}, and --limit is {limit.with_commas()}.\n"
+}
+
+fn count_text(state_count: Int?) -> Text {
+  if state_count is some(count) { count.with_commas() } else { "over 9 quintillion" }
 }
 
 fn replay_command(session: Session, crash: Crash) -> Text {

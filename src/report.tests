@@ -52,3 +52,9 @@ test "the summary gives each routine the verdict of its own section" {
     expect rows[at].starts_with("{title} ") and rows[at].ends_with("  {verdict}")
   }
 }
+
+test "a flush's states are counted as an unfinished save's are, even if no Int holds them" {
+  expect flush_text(NamedFlush { line: 6, remark: :too_many_states(none) }, 1000)
+    == "The flush on line 6 has too many states to judge: over 9 quintillion without it, "
+      + "and --limit is 1,000.\n"
+}

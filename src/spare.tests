@@ -1,4 +1,5 @@
 import ./brute_force { brute_force }
+import ./checked { Checked }
 import ./routines/plan_text
 import ./sketches { from_lettered, lettered_events }
 
@@ -10,7 +11,9 @@ fn session_of(lines: Str, saves: Int) -> Session {
 }
 
 fn spare_in(lines: Str, saves: Int, limit: Int = no_limit) -> List<Int> {
-  flush_lines(session_of(lines, saves), limit)
+  flushes = named_flushes(session_of(lines, saves), limit)
+  expect flushes.all(flush => flush.remark == :spare)
+  flushes.map(flush => flush.line)
 }
 
 test "a flush that the first save could skip is needed once there's an older save to lose" {
@@ -34,10 +37,11 @@ test "a flush that's alone in its list can be needed" {
   expect spare_in(text, 3) == []
 }
 
-test "a flush isn't named if skipping it leaves too many states to finish" {
+test "a flush isn't called spare if skipping it leaves too many states to finish" {
   // As written, the largest cut has 4 states. Without the first flush, one has 8.
   text = "copy a;save;write a data;flush;write a header;flush;confirm;load whole a"
-  expect spare_in(text, 1, limit: 7) == []
+  expect named_flushes(session_of(text, 1), 7)
+    == [NamedFlush { line: 4, remark: :too_many_states(8) }]
   expect spare_in(text, 1, limit: 8) == [4]
 }
 
@@ -86,23 +90,23 @@ fn lines_run(lines: [Text], saves: Int) -> List<Int> {
 }
 
 // Takes the line's steps out of the run as it was written, and cuts the power after each other one.
-fn survives_without(line: Int, run: [Int], session: Session, limit: Int) -> Bool {
+// Returns how many disks each cut can leave, and whether any of them loses progress.
+fn cuts_without(line: Int, run: [Int], session: Session) -> List<(Int, Bool)> {
+  var cuts: List<(Int, Bool)> = [(1, false)]  // Before the first step, the disk is blank.
   var events = List<brute_force.Event>(), confirmed: Size = 0
   for at, event in lettered_events(session.trace) {
     if run[at] == line { continue }
     events.push(event)
     if event == :confirm { confirmed = session.trace.steps[at].save }
     disks = brute_force(session.trace.sector_count, events)
-    if disks.size > limit { return false }
-    if disks.any(disk => session.load(from_lettered(disk)).harm(confirmed) is not none) {
-      return false
-    }
+    loses = disks.any(disk => session.load(from_lettered(disk)).harm(confirmed) is not none)
+    cuts.push((disks.size, loses))
   }
 
-  true
+  cuts
 }
 
-test "the lines that are named are just the flushes that brute force can do without" (
+test "each flush is spare, needed or too large to judge, just as brute force finds" (
   sound: Sound,
   extras: Extras,
   saves: FewSaves,
@@ -111,7 +115,23 @@ test "the lines that are named are just the flushes that brute force can do with
   lines = file_lines(sound, extras)
   session = session_of(lines.join(";"), saves)
   run = lines_run(lines, saves)
-  flushes = Set.of(run.filter(line => lines[line - 1] == "flush")).keys().sorted()
-  expect flush_lines(session, limit)
-    == flushes.filter(line => survives_without(line, run, session, limit))
+  var expected = List<NamedFlush>()
+  for line in Set.of(run.filter(line => lines[line - 1] == "flush")).keys().sorted() {
+    cuts = cuts_without(line, run, session)
+    if cuts.any(((count, loses)) => loses and count <= limit) { continue }
+
+    // Past the limit, a loss only counts if it's among the disks that `check` would try.
+    if cuts.any(((_, loses)) => loses)
+        and Checked.new(session.without_flush(line), limit).findings.verdict() == :loses_progress {
+      continue
+    }
+
+    most = cuts.map(((count, _)) => count).max() else panic("there's always a cut")
+    expected.push(NamedFlush {
+      line,
+      remark: if most <= limit { :spare } else { :too_many_states(most) },
+    })
+  }
+
+  expect named_flushes(session, limit) == expected
 }

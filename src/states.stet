@@ -7,6 +7,10 @@ import ./walk { Walk }
 // A cut that has more states than the limit. The count is none if it's too large for an Int.
 pub data Unfinished { cut: Size, state_count: Int? }
 
+pub fn largest(cuts: [Unfinished]) -> Unfinished? {
+  cuts.max_by(each => (each.state_count is none, each.state_count else 0))
+}
+
 // `duplicates` counts the states that were skipped, as an earlier cut had left the same disk.
 pub data Coverage { visited: Int = 0, duplicates: Int = 0, unfinished: List<Unfinished> = [] }
 
