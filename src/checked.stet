@@ -3,6 +3,7 @@ import ./crash { Crash }
 import ./explore { Findings }
 import ./session { Session }
 import ./shrink
+import ./simple
 import ./spare { NamedFlush }
 
 // `named_flushes` is none if spare flushes weren't looked for.
@@ -17,6 +18,13 @@ pub type Checked {
   }
   // A routine is said to lose progress exactly if there's a failure to show for it.
   claim (@findings.verdict() == :loses_progress) == (@findings.failures.size > 0)
+  // Each harm that a simple failure does at a finished cut has a failure to show for it.
+  claim simple.are_harms_named(
+    @findings.failures,
+    @findings.coverage,
+    @session.trace,
+    image => @session.load(image),
+  )
   // No crash at all loses progress with a routine that's called safe.
   claim if @findings.verdict() == :safe { survives_every_crash(@session) }
   // Nor does any if a flush that's called spare is skipped.

@@ -3,6 +3,7 @@ import ./crash { Crash, Fault }
 import ./disk { Content, Image }
 import ./game { Harm, Loaded }
 import ./shrink { Failure }
+import ./simple
 import ./states { Coverage, Search }
 import ./trace { Step, Trace }
 
@@ -23,6 +24,7 @@ pub fn explore(trace: Trace, limit: Int, load: pure fn([Content]) -> Loaded) -> 
   require limit > 0
   claim every failure in result.failures { failure.is_minimal(trace, load) }
   claim result.failing >= 0 and (result.failing > 0) == (result.failures.size > 0)
+  claim simple.are_harms_named(result.failures, result.coverage, trace, load)
 
   // If a power cut can leave a disk that loses progress, there's a failure to show, or else that
   // cut is listed as unfinished.

@@ -1,9 +1,10 @@
-import ./brute_force { Moves, disks_to_try, events_of, script, sector_count }
+import ./brute_force { Moves, brute_force, disks_to_try, events_of, script, sector_count }
 import ./plain_disk { plain_replay, possible_faults }
 import ./routines/catalog { BuiltIn }
 import ./session { Session }
 import ./sketches {
-  arbitrary_loader, each_state, from_lettered, lettered_events, shrunk_alone, sketch, spelled,
+  arbitrary_loader, each_state, from_lettered, from_spelled, lettered_events, shrunk_alone, sketch,
+  spelled,
 }
 
 const no_limit = 1_000_000
@@ -78,6 +79,57 @@ test "whatever the loader, each way that takes one lost write or one torn sector
       if shrink.harm_of(crash, trace, image => arbitrary_loader(seed, image)) is none { continue }
       failure = shrunk_alone(crash, trace, image => arbitrary_loader(seed, image))
       if failure.crash == crash { expect ways.has(way_of(failure, trace)) }
+    }
+  }
+}
+
+// Returns the harms that simple failures do at the cuts within the limit, on the plain model's
+// disks.
+fn simple_harms(moves: Moves, limit: Int, load: fn(Str) -> Loaded) -> Set<Harm> {
+  var harms = Set<Harm>()
+  for cut in 0..=moves.size {
+    events = events_of(moves[..cut])
+    if brute_force(sector_count, events).size > limit { continue }
+    confirmed = events.count(event => event == :confirm)
+    if load(plain_replay(sector_count, events, [])).harm(confirmed) is some(harm) {
+      harms.add(harm)
+      continue
+    }
+
+    for fault in possible_faults(events).filter(fault => fault is not :late(_, _)) {
+      if load(plain_replay(sector_count, events, [fault])).harm(confirmed) is some(harm) {
+        harms.add(harm)
+      }
+    }
+  }
+
+  harms
+}
+
+// A harm that many disks do is seldom missed, so here only one disk loads as `rare`.
+fn rare_at(letters: Str, rare: Loaded, seed: u64, trace: Trace, image: [Content]) -> Loaded {
+  if spelled(trace, image) == letters { return rare }
+  if arbitrary_loader(seed, image) == :save(99) { return :save(99) }
+  if rare == :jumble { :nothing } else { :jumble }
+}
+
+test "whatever the loader, each harm that a simple failure does at a finished cut is reported" (
+  moves: Moves,
+  limit: SmallLimit,
+  seed: u64,
+) {
+  trace = sketch(sector_count, script(moves))
+  rare_loads: List<Loaded> = [:nothing, :save(1), :jumble]
+  for bad in Set.of(disks_to_try(sector_count, events_of(moves)).0.map(((_, letters)) => letters)) {
+    for rare in rare_loads {
+      findings = explore(trace, limit, image => rare_at(bad, rare, seed, trace, image))
+      harms = simple_harms(moves, limit, letters => {
+        rare_at(bad, rare, seed, trace, from_spelled(trace, letters))
+      })
+
+      for harm in harms {
+        expect findings.failures.any(failure => failure.harm == harm)
+      }
     }
   }
 }

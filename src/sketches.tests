@@ -46,6 +46,13 @@ pub fn spelled(trace: Trace, image: [Content]) -> Text {
   letters
 }
 
+pub fn from_spelled(trace: Trace, letters: Str) -> List<Content> {
+  letters.bytes.map(letter => {
+    at = trace.pool.sectors.find_where(sector => sector[0] == byte_for(letter))
+    Content(at else panic("the trace writes each letter"))
+  })
+}
+
 // A routine's sectors aren't filled with a letter, so these give each content a letter of its own.
 pub fn lettered(contents: [Content]) -> Text {
   var letters = ""
