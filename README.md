@@ -42,6 +42,8 @@ Run that replay to see it again, or take out a fault and watch the save survive:
 | `--limit` | 1,000,000 | The most states that `check` tries for a cut after any one step |
 | `--spare-flushes` | Off | Has `check` name the flushes that a safe file could do without |
 
+There are three harms: corrupt progress, a confirmed save that's rolled back, and all progress gone. A report names every harm that a simple failure does at a finished cut. A failure is *simple* if it has no fault, or just one lost write or torn sector, without which the game loads properly. **A harm that no simple failure does can be missing altogether,** such as one that takes two faults, so check again after each fix.
+
 Each pending sector about doubles a cut's states. Past the limit, `check` tries those with the fewest stale sectors, and names the save as unfinished.
 
 The exit code is 0 if no progress is lost, 1 if some is, 2 for a bad command line, a refused file or a fault that can't happen, and 3 if no failure was found but a save is unfinished. It's 74 if the output couldn't be written, and 141 if its pipe was closed.
@@ -162,6 +164,7 @@ For every routine, built in or from a file:
 - **Safe means safe.** If the verdict is "safe", no crash loses progress. `check` only exits with 0 if that's so of every routine that it ran.
 - **Failures are real and minimal.** Each failure that's handed to the report can happen, and does the harm that it's labeled with when it's replayed. Without any one of its faults, the game loads properly. The verdict is "loses progress" exactly if there's such a failure.
 - **No disk is missed.** The search only tries disks that a cut could leave, and tries them all unless it lists that cut as unfinished. It only skips a disk that it has already tried with the same save confirmed. If one of a finished cut's disks loses progress, there's at least one failure to show. That the report has *each* way isn't proved.
+- **No simple failure's harm is left out.** If a simple failure does a harm at a cut that isn't listed as unfinished, the report is handed a failure with that harm, even if the disk is a duplicate. Which example is chosen is only tested.
 - **No flush is undone,** on a disk that's tried or one that's replayed. Once a flush has followed a write, its sectors hold that write or a later one, and a fault on it is refused.
 - **Faults do what the table says.** After a replay, each sector holds the last pending write to reach it, or what was flushed if none does. Writes that aren't late land in order, and a late one lands after the write that it waits for. Every disk that a cut could leave is the replay of some crash.
 - **Harm is judged exactly.** A load is harmless in just two cases: it's a real save, byte for byte, and no older than the last that was confirmed; or it finds nothing, and nothing was confirmed. A real save is never called corrupt.
@@ -184,8 +187,8 @@ The proofs don't cover the command line, any printed text, or reading a disk's b
 - The disks that a cut could leave are those that brute force reaches, by trying every order and every tear. That's compared on generated traces of three and six sectors, on every trace of four steps from a small set, and on each routine's own trace for small games.
 - The search ends, tries no disk twice between confirmations unless a cut was unfinished, and lists just the cuts that are over the limit. The proofs would let it give up on any cut, as long as it said so.
 - The counts of disks that were tried, failed and skipped.
-- Each way that takes one lost write or one torn sector is reported, if its cut is finished and its disk isn't a duplicate. The test leaves out failures that shrink to something else, and REVIEWS.md has a file where one of those goes unreported.
-- Only the simplest failing disks are shrunk, so a way that takes several faults can be hidden by another. For the routines here, on small games, shrinking them all finds no other way.
+- Each way that takes one lost write or one torn sector is reported, if its cut is finished, its disk isn't a duplicate and it doesn't shrink to something else.
+- Only the simplest failing disks are shrunk, so a way that takes several faults can be hidden by another, and its harm with it. For the routines here, on small games, shrinking them all finds no other way.
 - A replay agrees with a plain model of a disk, with many faults at once, and accepts just the faults that the model does. That settles the order of several late writes, which the proof leaves partly open.
 - Following a timeline by hand leaves the disk that was replayed, and its last lines say what the game loads from that.
 - The report gives each routine's verdict, tells each failure, and names just the saves that are too large.

@@ -74,12 +74,13 @@ pub fn explore(trace: Trace, limit: Int, load: pure fn([Content]) -> Loaded) -> 
     if rank(failure, trace) < rank(example, trace) { example = failure }
   }
 
-  Findings {
-    coverage: search.coverage,
-    failing,
-    failures: examples.values()
-      .sorted_by(failure => (failure.crash.faults.size, failure.crash.cut)),
+  var failures = examples.values()
+  if failing > 0 {
+    simple.add_missing_harms(edit failures, search.coverage, trace, load)
   }
+
+  failures.sort_by(failure => (failure.crash.faults.size, failure.crash.cut))
+  Findings { coverage: search.coverage, failing, failures }
 }
 
 pub type Outcome = loss(Failure) | no_loss(Coverage)

@@ -134,6 +134,20 @@ test "whatever the loader, each harm that a simple failure does at a finished cu
   }
 }
 
+test "a harm isn't left out because its failure shrinks to one with another" {
+  trace = sketch(2, "0=a confirm 1=b")
+  findings = explore(trace, no_limit, image => match spelled(trace, image) {
+    "ab" => :save(1)
+    "a." => :jumble
+    else => :nothing
+  })
+
+  expect findings.failures == [
+    Failure { crash: Crash { cut: 1 }, harm: :corrupt },
+    Failure { crash: Crash { cut: 3, faults: [:lost(0)] }, harm: :wiped },
+  ]
+}
+
 test "a disk that was fine before a confirmation is judged again after it" {
   findings = explore(sketch(1, "0=a confirm flush"), no_limit, image => {
     if image[0] == disk.blank { :nothing } else { :save(1) }

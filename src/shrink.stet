@@ -78,6 +78,19 @@ pub fn shrink(
   failure
 }
 
+// Tells a lost write as a reordering, if that does the same harm. Unlike `shrink`, it never ends at
+// another harm.
+pub fn preferring_reordering(
+  failure: Failure,
+  trace: Trace,
+  load: pure fn([Content]) -> Loaded,
+) -> Failure {
+  proved require failure.is_minimal(trace, load) and failure.crash.faults.size <= 1
+  claim result.is_minimal(trace, load) and result.harm == failure.harm
+
+  same_harm(failure, with_loss_as_reordering(failure.crash, trace), trace, load) else failure
+}
+
 // Any harm counts here, so that no fault is kept just because it changes how the game is broken.
 fn with_fewer_faults(crash: Crash, trace: Trace, load: pure fn([Content]) -> Loaded) -> Failure? {
   claim if result is some(found) { harm_of(found.crash, trace, load) == found.harm }
@@ -101,6 +114,7 @@ fn same_harm(
   load: pure fn([Content]) -> Loaded,
 ) -> Failure? {
   claim if result is some(found) { harm_of(found.crash, trace, load) == found.harm }
+  claim if result is some(found) { found.harm == failure.harm and candidates.has(found.crash) }
 
   for crash in candidates {
     if harm_of(crash, trace, load) == failure.harm { return Failure { crash, harm: failure.harm } }
@@ -165,6 +179,10 @@ fn with_earlier_cut(crash: Crash, trace: Trace) -> List<Crash> {
 // A write that seems to have vanished may have been overwritten by an earlier one that landed late.
 // That needs less of the disk, since it drops nothing.
 fn with_loss_as_reordering(crash: Crash, trace: Trace) -> List<Crash> {
+  claim every other in result {
+    other.cut == crash.cut and other.faults.size <= crash.faults.size
+  }
+
   var candidates = List<Crash>()
   for fault in crash.faults {
     :lost(step) = fault else continue
@@ -184,6 +202,11 @@ fn overlap(a: Write, b: Write) -> Bool { a.covers(b.first) or b.covers(a.first) 
 
 // Returns the crash with `fault` in place of all the faults of this step.
 fn replacing_faults(crash: Crash, step: Size, fault: Fault) -> Crash {
+  claim result.cut == crash.cut
+  claim if crash.faults.any(other => other.step() == step) {
+    result.faults.size <= crash.faults.size
+  }
+
   var faults = crash.faults.filter(other => other.step() != step)
   faults.push(fault)
   faults.sort_by(other => other.step())
