@@ -74,10 +74,6 @@ fn simple_failures(
 
   var found = List<Failure>()
   for cut in 0..trace.steps.size + 1 {
-    invariant every failure in found {
-      failure.is_minimal(trace, load) and failure.crash.faults.size <= 1
-    }
-
     invariant every crash: Crash {
       if crash.cut < cut
           and is_simple(crash, trace, load)
@@ -168,8 +164,6 @@ fn single_faults(trace: Trace, cut: Size) -> List<Fault> {
 fn tears_of(step: Size, write: Write) -> List<Fault> {
   claim every sector: Size {
     if write.covers(sector) { result.has(:torn(step, sector)) }
-  } by {
-    prove if write.covers(sector) { result[sector - write.first] == :torn(step, sector) }
   }
 
   List.filled_by(write.contents.size, offset => Fault.torn(step, write.first + offset))

@@ -29,6 +29,7 @@ pub fn Space.new(trace: Trace, cut: Size) -> Space {
   flushed = trace.flushed_steps(cut)
   var landed = trace.image_after(flushed), older = List.filled(trace.sector_count, List<Content>())
   for step in flushed..cut {
+    // Each sector's choices are the contents that it has had since the flush.
     invariant landed.size == trace.sector_count and older.size == landed.size
     invariant every sector in 0..landed.size {
       has_choices(landed[sector], older[sector], trace, flushed, step, sector)
