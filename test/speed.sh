@@ -1,5 +1,5 @@
 #!/bin/sh
-# Runs the built program, $PROGRAM, at full size. The last four runs take a few seconds each, and
+# Runs the built program, $PROGRAM, at full size. The longest runs take a few seconds each, and
 # the others well under one, so the time limits leave room for a slow machine.
 set -eu
 . "$(dirname "$0")/unflushed.sh"
@@ -58,3 +58,18 @@ expect_text 'Save 32 has too many states to finish'
 check 45 0 flushes.routine --sectors 10 --saves 32 --spare-flushes
 expect_text 'Disks: 65,537 tried'
 [ "$(grep -c 'is spare' out)" = 112 ] || { echo "expected 112 spare flushes: $(cat out)"; exit 1; }
+
+# Without any one flush, each save has a cut that's over the limit, and all of those are tried.
+printf '%s\n' 'copy a' 'copy b' 'copy c' save 'write a' flush 'write b' flush 'write c' flush confirm \
+  'load whole a b c' > three.routine
+check 60 0 three.routine --sectors 10 --spare-flushes
+expect_text 'The flush on line 6 has too many states to judge: 4,194,304 without it, and --limit is 1,000,000.'
+
+# The largest game is written over itself, so hundreds of cuts finish with many sectors that can tear.
+{
+  printf 'copy a\nsave\nwrite a\nflush\n'
+  for _ in $(seq 12); do echo 'write a'; done
+  printf 'flush\nconfirm\nload whole a\n'
+} > rewrite.routine
+check 10 1 rewrite.routine --sectors 64 --saves 32 --limit 100
+expect_text 'All progress is gone'
