@@ -11,6 +11,28 @@ test "list names every routine" with scenarios {
   })
 }
 
+test "list says what each routine does" with scenarios {
+  with_tool(() => {
+    expect run_command("list") == CommandResult {
+      stdout: """
+        in-place              Overwrites the only save, and trusts what it finds there
+        in-place-checked      Overwrites the only save, and checks its checksum
+        slots                 Alternates between two slots, and loads the newest whole one
+        slots-early-confirm   Like slots, but confirms the save before it flushes
+        slots-no-fallback     Like slots, but the loader only tries the newest slot
+        slots-no-flush        Like slots, but never flushes
+        mirror                Overwrites a main copy, flushes, and then overwrites a backup
+        mirror-no-barrier     Like mirror, but writes both copies before it flushes
+        journal               Commits to a journal, overwrites the home copy, and clears the journal
+        journal-early-commit  Like journal, but commits before the journal is flushed
+        journal-early-clear   Like journal, but clears the journal before the home copy is flushed
+        journal-lazy-clear    Like journal, but doesn't flush after it clears the journal
+
+        """,
+    }
+  })
+}
+
 test "a built-in name is spelled with dashes or underscores, and is never a file" with scenarios {
   with_tool(() => {
     for name in ["in_place", "mine.txt"] { write_file(name, "copy a\nsave\nconfirm\nload whole a") }

@@ -63,6 +63,8 @@ test "a replay that can't happen is refused" with scenarios {
   with_tool(() => {
     expect run_command("replay slots 5 lost:4")
       == refusal("lost:4 can't happen: it would undo a completed flush")
+    expect run_command("replay mirror 8 torn:6:0")
+      == refusal("torn:6:0 can't happen: it would undo a completed flush")
     expect run_command("replay slots 4 torn:4:0")
       == refusal("torn:4:0 can't happen: that write doesn't cover that sector")
     expect run_command("replay slots 10") == refusal("there's no step 10, as the last is 9")

@@ -23,6 +23,26 @@ test "a replay exits with 1 only if progress is lost" with scenarios {
   })
 }
 
+test "a late write can wait for one that vanishes" with scenarios {
+  with_tool(() => {
+    expect run_command("replay slots-no-flush 6 late:1:3 late:3:5 lost:3 --sectors 2")
+      == CommandResult {
+        exit_code: 1,
+        stdout: """
+            1  save 1  write slot to sectors 0-2  LANDS LATE, after step 3
+            2  save 1  confirm to the player
+            3  save 2  write slot to sectors 3-5  WAITS until after step 5; VANISHES
+            4  save 2  confirm to the player
+            5  save 3  write slot to sectors 0-2  lands
+            6  save 3  confirm to the player
+               POWER CUT
+          The game loads save 1, though save 3 was confirmed.
+
+          """,
+      }
+  })
+}
+
 test "a file can be replayed" with scenarios {
   with_tool(() => {
     write_file(

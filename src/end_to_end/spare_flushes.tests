@@ -74,6 +74,26 @@ test "spare flushes are named by their lines, in the file's order" with scenario
   })
 }
 
+test "a file that was saved on Windows has the same line numbers" with scenarios {
+  with_tool(() => {
+    write_file(
+      "windows.routine",
+      "\u{feff}# Saved on Windows.\r\ncopy a\r\ncopy b\r\n\r\nsave\r\n\twrite a\r\n\tflush\r\n"
+        + "\twrite b\r\n\tflush\r\n\tconfirm\r\n\tflush # for luck\r\nload whole a b\r\n",
+    )
+    expect run_command("check windows.routine --sectors 3 --spare-flushes") == CommandResult {
+      stdout: """
+        == windows.routine: safe
+        From a file, over 3 saves.
+        Disks: 62 tried, 0 failed, 15 skipped as duplicates.
+        The flush on line 9 is spare.
+        The flush on line 11 is spare.
+
+        """,
+    }
+  })
+}
+
 test "each flush is judged alone, with the others kept" with scenarios {
   with_tool(() => {
     write_file(

@@ -52,6 +52,22 @@ test "a save with too many states is named, and the routine isn't called safe" w
   })
 }
 
+test "each save with too many states to count is named" with scenarios {
+  with_tool(() => {
+    expect run_command("check slots --saves 2 --sectors 64 --limit 5") == CommandResult {
+      exit_code: 3,
+      stdout: """
+        == slots: UNFINISHED, with no failure so far
+        Alternates between two slots, and loads the newest whole one.
+        Disks: 15 tried, 0 failed, 0 skipped as duplicates.
+        Save 1 has too many states to finish: over 9 quintillion after step 1, and --limit is 5.
+        Save 2 has too many states to finish: over 9 quintillion after step 4, and --limit is 5.
+
+        """,
+    }
+  })
+}
+
 test "lost progress in one routine outranks an unfinished save in another" with scenarios {
   with_tool(() => {
     (safe, unfinished, broken) = ("slots", "mirror-no-barrier", "in-place")

@@ -23,6 +23,37 @@ test "a broken routine is reported with a timeline for each way" with scenarios 
   })
 }
 
+test "a way can take a fault in each of two saves" with scenarios {
+  with_tool(() => {
+    expect run_command("check journal-lazy-clear --sectors 3") == CommandResult {
+      exit_code: 1,
+      stdout: """
+        == journal-lazy-clear: LOSES PROGRESS in 1 way
+        Like journal, but doesn't flush after it clears the journal.
+        Disks: 51 tried, 4 failed, 25 skipped as duplicates.
+
+          1. Corrupt progress
+               1  save 1  write journal to sectors 5-7             flushed
+               2  save 1  flush
+               3  save 1  write commit record to sector 4          flushed
+               4  save 1  flush
+               5  save 1  write home copy to sectors 0-3           flushed
+               6  save 1  flush
+               7  save 1  write cleared commit record to sector 4  VANISHES
+               8  save 1  confirm to the player
+               9  save 2  write journal to sectors 5-7             TEARS, losing sector 5
+                  POWER CUT
+             The game loads progress that was never saved:
+               - the hero from save 1
+               - rooms 1 and 2 from save 2
+               - 986 gold in all, where there should be 1,000
+             Replay: crash-explorer replay journal-lazy-clear 9 lost:7 torn:9:5 --saves 3 --sectors 3
+
+        """,
+    }
+  })
+}
+
 test "a file's writes that are called the same are one kind" with scenarios {
   with_tool(() => {
     write_file(
@@ -77,6 +108,53 @@ test "a file's writes that are called the same are one kind" with scenarios {
 
         """,
     }
+  })
+}
+
+test "a higher limit can show fewer ways, as duplicates are then skipped" with scenarios {
+  with_tool(() => {
+    write_file(
+      "-again.routine",
+      """
+        copy a
+        save
+          write a
+          write a header
+          flush
+          confirm
+        load whole a
+        """,
+    )
+    expect run_command("check --limit 10 -- -again.routine") == CommandResult {
+      exit_code: 1,
+      stdout: """
+        == -again.routine: LOSES PROGRESS in at least 2 ways (unfinished)
+        From a file, over 3 saves.
+        Disks: 67 tried, 36 failed, 0 skipped as duplicates.
+        Save 1 has too many states to finish: 128 after step 1, and --limit is 10.
+        Save 2 has too many states to finish: 64 after step 5, and --limit is 10.
+        Save 3 has too many states to finish: 32 after step 9, and --limit is 10.
+
+          1. All progress is gone
+             ...  save 1 is confirmed and flushed
+               5  save 2  write a to sectors 0-6  TEARS, losing sector 0
+                  POWER CUT
+             The game finds no save, though save 1 was confirmed.
+             Replay: crash-explorer replay ./-again.routine 5 torn:5:0 --saves 3 --sectors 6
+
+          2. All progress is gone
+             ...  save 1 is confirmed and flushed
+               5  save 2  write a to sectors 0-6      VANISHES
+               6  save 2  write a header to sector 0  lands
+                  POWER CUT
+             The game finds no save, though save 1 was confirmed.
+             Replay: crash-explorer replay ./-again.routine 6 lost:5 --saves 3 --sectors 6
+
+        """,
+    }
+
+    expect run_command("check -- -again.routine").stdout
+      .starts_with("== -again.routine: LOSES PROGRESS in 1 way\n")
   })
 }
 
@@ -242,6 +320,51 @@ test "a report says that the cut alone can lose everything, though that disk is 
                   POWER CUT
              The game finds no save, though save 1 was confirmed.
              Replay: crash-explorer replay blanked.routine 4 --saves 3 --sectors 6
+
+        """,
+    }
+  })
+}
+
+test "a report names a rollback that takes one late write" with scenarios {
+  with_tool(() => {
+    write_file(
+      "eager.routine",
+      """
+        copy a
+        pointer p
+        save
+          confirm
+          write a
+          write p -> a
+          write p blank
+        load whole p
+        """,
+    )
+    expect run_command("check eager.routine --saves 2 --sectors 2") == CommandResult {
+      exit_code: 1,
+      stdout: """
+        == eager.routine: LOSES PROGRESS in 2 ways
+        From a file, over 2 saves.
+        Disks: 71 tried, 68 failed, 149 skipped as duplicates.
+
+          1. All progress is gone
+               1  save 1  confirm to the player
+                  POWER CUT
+             The game finds no save, though save 1 was confirmed.
+             Replay: crash-explorer replay eager.routine 1 --saves 2 --sectors 2
+
+          2. A confirmed save is rolled back
+               1  save 1  confirm to the player
+               2  save 1  write a to sectors 0-2     LANDS LATE, after step 6
+               3  save 1  write p -> a to sector 3   lands
+               4  save 1  write p blank to sector 3  lands
+               5  save 2  confirm to the player
+               6  save 2  write a to sectors 0-2     lands
+               7  save 2  write p -> a to sector 3   lands
+                  POWER CUT
+             The game loads save 1, though save 2 was confirmed.
+             Replay: crash-explorer replay eager.routine 7 late:2:6 --saves 2 --sectors 2
 
         """,
     }
