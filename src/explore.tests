@@ -2,12 +2,11 @@ import ./brute_force { Moves, brute_force, disks_to_try, events_of, script, sect
 import ./plain_disk { plain_replay, possible_faults }
 import ./routines/catalog { BuiltIn }
 import ./session { Session }
+import ./sessions { ample_limit, explored }
 import ./sketches {
   arbitrary_loader, each_state, from_lettered, from_spelled, lettered_events, shrunk_alone, sketch,
   spelled,
 }
-
-const no_limit = 1_000_000
 
 test "whatever the loader, each failing state is counted, and something is reported if any is" (
   moves: Moves,
@@ -15,12 +14,12 @@ test "whatever the loader, each failing state is counted, and something is repor
 ) {
   trace = sketch(sector_count, script(moves))
   var failing = 0
-  coverage = each_state(trace, no_limit, (cut, edit search) => {
+  coverage = each_state(trace, ample_limit, (cut, edit search) => {
     loaded = arbitrary_loader(seed, search.image())
     failing += Int(loaded.harm(trace.confirmed_save(cut)) is not none)
   })
 
-  findings = explore(trace, no_limit, image => arbitrary_loader(seed, image))
+  findings = explore(trace, ample_limit, image => arbitrary_loader(seed, image))
   expect findings.coverage == coverage and findings.failing == failing
   expect findings.failures.is_empty() == (failing == 0)
 }
@@ -73,7 +72,7 @@ test "whatever the loader, each way that takes one lost write or one torn sector
   // Few loaders have one way behind another, so each trace gets many.
   for offset in 0..30 {
     seed = first_seed +% u64(offset)
-    findings = explore(trace, no_limit, image => arbitrary_loader(seed, image))
+    findings = explore(trace, ample_limit, image => arbitrary_loader(seed, image))
     ways = findings.failures.map(failure => way_of(failure, trace))
     for crash in crashes {
       if shrink.harm_of(crash, trace, image => arbitrary_loader(seed, image)) is none { continue }
@@ -136,7 +135,7 @@ test "whatever the loader, each harm that a simple failure does at a finished cu
 
 test "a harm isn't left out because its failure shrinks to one with another" {
   trace = sketch(2, "0=a confirm 1=b")
-  findings = explore(trace, no_limit, image => match spelled(trace, image) {
+  findings = explore(trace, ample_limit, image => match spelled(trace, image) {
     "ab" => :save(1)
     "a." => :jumble
     else => :nothing
@@ -149,7 +148,7 @@ test "a harm isn't left out because its failure shrinks to one with another" {
 }
 
 test "a disk that was fine before a confirmation is judged again after it" {
-  findings = explore(sketch(1, "0=a confirm flush"), no_limit, image => {
+  findings = explore(sketch(1, "0=a confirm flush"), ample_limit, image => {
     if image[0] == disk.blank { :nothing } else { :save(1) }
   })
 
@@ -158,7 +157,7 @@ test "a disk that was fine before a confirmation is judged again after it" {
 }
 
 test "a harm that only shows when a whole write vanishes isn't hidden by the tears before it" {
-  findings = explore(sketch(2, "0=ab confirm"), no_limit, image => {
+  findings = explore(sketch(2, "0=ab confirm"), ample_limit, image => {
     match image.count(content => content == disk.blank) {
       0 => :save(1)
       1 => :jumble
@@ -171,7 +170,7 @@ test "a harm that only shows when a whole write vanishes isn't hidden by the tea
 
 test "nor by another write that does the same harm when it vanishes" {
   trace = sketch(4, "0=ab 2=cd confirm")
-  findings = explore(trace, no_limit, image => match spelled(trace, image) {
+  findings = explore(trace, ample_limit, image => match spelled(trace, image) {
     "abcd" => :save(1)
     "..cd" | "ab.." | "...." => :nothing
     else => :jumble
@@ -183,7 +182,7 @@ test "nor by another write that does the same harm when it vanishes" {
 
 test "a tear that only does harm once a later write lands isn't hidden by one that does at once" {
   trace = sketch(3, "0=ab 2=c")
-  findings = explore(trace, no_limit, image => {
+  findings = explore(trace, ample_limit, image => {
     if spelled(trace, image) is ".b." | ".bc" | "a.c" { :jumble } else { :nothing }
   })
 
@@ -193,16 +192,12 @@ test "a tear that only does harm once a later write lands isn't hidden by one th
 
 test "a way isn't hidden by a simpler disk that was told with other faults, before a flush" {
   trace = sketch(3, "1=.b 0=a flush 1=c 0=.. 2=.")
-  findings = explore(trace, no_limit, image => {
+  findings = explore(trace, ample_limit, image => {
     if spelled(trace, image) is "a.." | "ac." { :jumble } else { :nothing }
   })
 
   expect findings.failures.map(failure => failure.crash)
     == [Crash { cut: 2, faults: [:lost(0)] }, Crash { cut: 6, faults: [:lost(4)] }]
-}
-
-fn explored(session: Session, limit: Int = no_limit) -> Findings {
-  explore(session.trace, limit, image => session.load(image))
 }
 
 // Worked out by hand from what each routine does.
@@ -245,7 +240,7 @@ test "each routine fails on as many disks as it does under brute force" {
 
 test "each routine's failures replay, and need each of their faults" {
   session = Session.new(:built_in(each(BuiltIn.all)), 4, 2)
-  for failure in explored(session, each(5, no_limit)).failures {
+  for failure in explored(session, each(5, ample_limit)).failures {
     crash = failure.crash
     confirmed = session.trace.confirmed_save(crash.cut)
     expect session.load(crash.replay(session.trace)).harm(confirmed) == failure.harm
@@ -283,7 +278,7 @@ test "for these routines, shrinking every failing state finds no other way" {
   session = Session.new(:built_in(each(BuiltIn.all)), 3, each(2, 3))
   trace = session.trace
   var ways = Set<Way>()
-  _ = each_state(trace, no_limit, (cut, edit search) => {
+  _ = each_state(trace, ample_limit, (cut, edit search) => {
     if session.load(search.image()).harm(trace.confirmed_save(cut)) is none { return }
     crash = Crash.explaining(trace, cut, search.image())
     ways.add(way_of(shrunk_alone(crash, trace, image => session.load(image)), trace))

@@ -1,16 +1,8 @@
 import ./brute_force { brute_force }
-import ./checked { Checked }
-import ./routines/plan_text
+import ./sessions { ample_limit, explored, session_of }
 import ./sketches { from_lettered, lettered_events }
 
-const no_limit = 1_000_000
-
-// Here a semicolon stands for a line break.
-fn session_of(lines: Str, saves: Int) -> Session {
-  Session.new(:file("my.routine", plan_text.parse(lines.replace(";", "\n"))), saves, 2)
-}
-
-fn spare_in(lines: Str, saves: Int, limit: Int = no_limit) -> List<Int> {
+fn spare_in(lines: Str, saves: Int, limit: Int = ample_limit) -> List<Int> {
   flushes = named_flushes(session_of(lines, saves), limit)
   expect flushes.all(flush => flush.remark == :spare)
   flushes.map(flush => flush.line)
@@ -122,7 +114,7 @@ test "each flush is spare, needed or too large to judge, just as brute force fin
 
     // Past the limit, a loss only counts if it's among the disks that `check` would try.
     if cuts.any(((_, loses)) => loses)
-        and Checked.new(session.without_flush(line), limit).findings.verdict() == :loses_progress {
+        and explored(session.without_flush(line), limit).verdict() == :loses_progress {
       continue
     }
 

@@ -5,12 +5,11 @@ import ./brute_force {
 import ./crash { Crash }
 import ./routines/catalog { BuiltIn }
 import ./session { Session }
+import ./sessions { ample_limit }
 import ./sketches { each_state, lettered, lettered_events, sketch, spelled }
 
-const no_limit = 1_000_000
-
 // Returns each cut and disk that's visited, in order.
-fn visits(trace: Trace, limit: Int = no_limit) -> (List<(Int, Text)>, Coverage) {
+fn visits(trace: Trace, limit: Int = ample_limit) -> (List<(Int, Text)>, Coverage) {
   var seen = List<(Int, Text)>()
   coverage = each_state(trace, limit, (cut, edit search) => {
     seen.push((cut, spelled(trace, search.image())))
@@ -40,7 +39,7 @@ test "and on each routine's own trace" {
   (saves, sectors) = each((4, 2), (3, 3))
   trace = Session.new(:built_in(each(BuiltIn.all)), saves, sectors).trace
   var seen = List<(Int, Text)>()
-  coverage = each_state(trace, no_limit, (cut, edit search) => {
+  coverage = each_state(trace, ample_limit, (cut, edit search) => {
     seen.push((cut, lettered(search.image())))
   })
 
@@ -78,7 +77,7 @@ test "no state undoes a completed flush" (moves: Moves) {
 
 test "each state's explanation replays to that state" (moves: Moves) {
   trace = sketch(sector_count, script(moves))
-  _ = each_state(trace, no_limit, (cut, edit search) => {
+  _ = each_state(trace, ample_limit, (cut, edit search) => {
     expect Crash.explaining(trace, cut, search.image()).replay(trace) == search.image()
   })
 }
@@ -115,7 +114,7 @@ test "a count that's too large for an Int is none" {
 test "the nearer states each restore one sector, and the state is then put back" {
   trace = sketch(3, "0=abc")
   var nearer = List<Text>()
-  _ = each_state(trace, no_limit, (_, edit search) => {
+  _ = each_state(trace, ample_limit, (_, edit search) => {
     if spelled(trace, search.image()) != ".b." { return }
     expect not search.any_nearer(image => {
       nearer.push(spelled(trace, image))

@@ -4,8 +4,8 @@ import /src/checked { Checked }
 import /src/disk { Content, sector_size }
 import /src/report
 import /src/session { Session }
+import /src/sessions { session_of }
 import /src/sketches { each_state }
-import ./plan_text
 
 // Every file has three copies and two pointers, in any order.
 table Spot | word: Str | is_copy: Bool {
@@ -66,10 +66,6 @@ fn Sample.lines(self) -> List<Text> {
 }
 
 const game_sectors = 2
-
-fn session_of(lines: [Text], saves: Int) -> Session {
-  Session.new(:file("my.routine", plan_text.parse(lines.join("\n"))), saves, game_sectors)
-}
 
 type Meaning = nothing | header(save: Int) | game_part(List<u8>) | pointer_to(Spot)
 
@@ -150,7 +146,7 @@ fn plain_load(sample: Sample, saves: [List<u8>], sectors: [Meaning]) -> List<Mea
 test "each save does just its list's steps, and the loader follows just the load lines" (
   sample: Sample,
 ) {
-  session = session_of(sample.lines(), 4)
+  session = session_of(sample.lines().join("\n"), 4, game_sectors)
   meanings = expect_steps(sample, session)
   zeros = Meaning.game_part(List.filled(sector_size, u8(0)))
   _ = each_state(session.trace, 20, (_, edit search) => {
@@ -194,7 +190,7 @@ test "a file with a stray word is run or refused, and never for a line before th
     var changed = copy lines, changed_words = copy words
     changed_words[choice / lines.size % words.size] = stray
     changed[at] = changed_words.join(" ")
-    session = session_of(changed, 2) catch e {
+    session = session_of(changed.join("\n"), 2, game_sectors) catch e {
       // A list that's left with no steps is the fault of its own line.
       if e.line is some(line) { expect line > at or lines[line - 1] == "save" }
       continue

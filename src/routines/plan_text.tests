@@ -1,17 +1,18 @@
-// Here a semicolon stands for a line break.
-fn parsed(lines: Str) -> Plan { parse(lines.replace(";", "\n")) }
+import /src/sessions { plan_of }
 
 fn refusal_of(lines: Str) -> Text {
-  _ = parsed(lines) catch e { return "{e.line else 0}: {e.reason}" }
+  _ = plan_of(lines) catch e { return "{e.line else 0}: {e.reason}" }
   "accepted"
 }
 
 fn step_of(line: Str) -> Step {
-  parsed("copy a;pointer p;copy as;copy blank;save;{line};confirm;load whole a").lists[0][0]
+  plan_of("copy a;pointer p;copy as;copy blank;save;{line};confirm;load whole a").lists[0][0]
 }
 
 test "a file has places, lists and load lines" {
-  expect parsed("copy a;pointer p;save;write a;flush;save;confirm;load newest p a;load unchecked a")
+  expect plan_of(
+    "copy a;pointer p;save;write a;flush;save;confirm;load newest p a;load unchecked a"
+  )
     == Plan {
       places: [:game_copy, :pointer],
       lists: [[:write(:header_and_data(0), "a"), :flush(5)], [:confirm]],
@@ -43,7 +44,7 @@ test "a place can be named by one of the format's own words" {
 }
 
 test "blank lines, white space and comments are ignored, however an editor saves them" {
-  plain = parsed("copy a;save;confirm;load whole a")
+  plain = plan_of("copy a;save;confirm;load whole a")
   expect parse("\u{feff}copy a#b\r\n\r\n # c\r\n\tsave \r\n\u{a0}confirm\r\nload  whole a\r\n")
     == plain
   expect parse(concat(["copy a # caf", [0xe9], "\nsave\nconfirm\nload whole a"])) == plain

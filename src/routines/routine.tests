@@ -1,16 +1,10 @@
-import /src/checked { Checked }
-import /src/explore { Findings }
 import /src/session { Session }
-import ./plan_text
-
-// Here a semicolon stands for a line break.
-fn from_text(lines: Str) -> Routine {
-  :file("my.routine", plan_text.parse(lines.replace(";", "\n")))
-}
+import /src/sessions { explored, session_of }
 
 test "a file gets twice as many saves as it has lists, and one more" {
   (lists, saves) = each((1, 3), (2, 5), (3, 7), (8, 17))
-  expect from_text("copy a;{"save;confirm;".repeat(lists)}load whole a").default_saves() == saves
+  file = session_of("copy a;{"save;confirm;".repeat(lists)}load whole a").routine
+  expect file.default_saves() == saves
 }
 
 // Each list writes its own copy, and then points at it.
@@ -32,9 +26,9 @@ test "a file that's safe by default stays so with more saves, whichever step a r
   lines = ring_lines(copies, each("load whole *", "load unchecked p", "load whole p;load whole *"))
   for at, line in lines {
     if line is not "flush" | "confirm" and not line.starts_with("write") { continue }
-    routine = from_text((lines[..at] + lines[at + 1..]).join(";"))
-    if findings_of(routine, routine.default_saves(), 2, 1000).verdict() != :safe { continue }
-    expect findings_of(routine, 32, 2, 1000).verdict() == :safe
+    text = (lines[..at] + lines[at + 1..]).join(";")
+    if explored(session_of(text), 1000).verdict() != :safe { continue }
+    expect explored(session_of(text, 32), 1000).verdict() == :safe
   }
 }
 
@@ -72,23 +66,19 @@ table text_of(routine: BuiltIn) -> Text {
   :journal_lazy_clear   => journal_text("flush", "flush", "")
 }
 
-fn findings_of(routine: Routine, saves: SaveCount, sectors: SectorCount, limit: Int) -> Findings {
-  Checked.new(Session.new(routine, saves, sectors), limit).findings
-}
-
 test "a file that does what a built-in routine does gets the same counts, verdict and failures" {
   built_in = each(BuiltIn.all.filter(routine => not routine.name.starts_with("journal")))
   (saves, sectors, limit) = each((1, 2, 1000), (3, 2, 1000), (2, 3, 1000), (5, 4, 20))
-  expect findings_of(from_text(text_of(built_in)), saves, sectors, limit)
-    == findings_of(:built_in(built_in), saves, sectors, limit)
+  expect explored(session_of(text_of(built_in), saves, sectors), limit)
+    == explored(Session.new(:built_in(built_in), saves, sectors), limit)
 }
 
 // A file's headers change with each save, where a built-in journal's markers don't.
 test "a file that journals gets the same verdict, and the same counts for the first save" {
   built_in = each(BuiltIn.all.filter(routine => routine.name.starts_with("journal")))
   saves: SaveCount = each(1, 2, 3)
-  found = findings_of(from_text(text_of(built_in)), saves, 2, 1000)
-  expected = findings_of(:built_in(built_in), saves, 2, 1000)
+  found = explored(session_of(text_of(built_in), saves, 2), 1000)
+  expected = explored(Session.new(:built_in(built_in), saves, 2), 1000)
   expect found.verdict() == expected.verdict()
   if saves == 1 { expect found == expected }
 }
