@@ -1,10 +1,10 @@
 import ./brute_force { Event, Moves, brute_force, events_of, script, script_of, sector_count }
 import ./plain_disk { chosen_faults, plain_replay, possible_faults }
-import ./sketches { sketch, spelled }
+import ./sketches { sketch, fill_letters }
 
 fn left_by(steps: Str, cut: Size, faults: [Fault]) -> Text {
   trace = sketch(3, steps)
-  spelled(trace, Crash { cut, faults }.replay(trace))
+  fill_letters(trace, Crash { cut, faults }.replay(trace))
 }
 
 test "with no fault, every write before the cut lands" {
@@ -41,7 +41,7 @@ test "a replay with several faults agrees with a plain disk" (moves: Moves, choi
     events = events_of(moves[..cut])
     faults = chosen_faults(events, choices)
     for count in 0..=faults.size {
-      left = spelled(trace, Crash { cut, faults: faults[..count] }.replay(trace))
+      left = fill_letters(trace, Crash { cut, faults: faults[..count] }.replay(trace))
       expect left == plain_replay(sector_count, events, faults[..count])
     }
   }
@@ -64,9 +64,9 @@ test "every set of faults on three writes agrees too, and they reach what brute 
       if (subset >> at) & 1 == 1 { faults.push(fault) }
     }
 
-    left = spelled(trace, Crash { cut: 5, faults }.replay(trace))
+    left = fill_letters(trace, Crash { cut: 5, faults }.replay(trace))
     expect left == plain_replay(3, events, faults)
-    expect left == spelled(trace, Crash { cut: 5, faults: faults.reversed() }.replay(trace))
+    expect left == fill_letters(trace, Crash { cut: 5, faults: faults.reversed() }.replay(trace))
     reached.add(left)
   }
 

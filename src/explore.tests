@@ -4,8 +4,8 @@ import ./routines/catalog { BuiltIn }
 import ./session { Session }
 import ./sessions { ample_limit, explored }
 import ./sketches {
-  arbitrary_loader, each_state, from_lettered, from_spelled, lettered_events, shrunk_alone, sketch,
-  spelled,
+  arbitrary_loader, each_state, from_id_letters, from_fill_letters, id_letter_events, shrunk_alone,
+  sketch, fill_letters,
 }
 
 test "whatever the loader, each failing state is counted, and something is reported if any is" (
@@ -43,7 +43,7 @@ test "find_loss agrees with explore, whichever disk is bad and whichever cut is 
 
 // Only this disk loses progress, and only once a save is confirmed.
 fn bad_at(letters: Str, trace: Trace, image: [Content]) -> Loaded {
-  if spelled(trace, image) == letters { :nothing } else { :save(99) }
+  if fill_letters(trace, image) == letters { :nothing } else { :save(99) }
 }
 
 // Returns the crashes with one lost write or one torn sector. Those that leave a duplicate are left
@@ -107,7 +107,7 @@ fn simple_harms(moves: Moves, limit: Int, load: fn(Str) -> Loaded) -> Set<Harm> 
 
 // A harm that many disks do is seldom missed, so here only one disk loads as `rare`.
 fn rare_at(letters: Str, rare: Loaded, seed: u64, trace: Trace, image: [Content]) -> Loaded {
-  if spelled(trace, image) == letters { return rare }
+  if fill_letters(trace, image) == letters { return rare }
   if arbitrary_loader(seed, image) == :save(99) { return :save(99) }
   if rare == :jumble { :nothing } else { :jumble }
 }
@@ -123,7 +123,7 @@ test "whatever the loader, each harm that a simple failure does at a finished cu
     for rare in rare_loads {
       findings = explore(trace, limit, image => rare_at(bad, rare, seed, trace, image))
       harms = simple_harms(moves, limit, letters => {
-        rare_at(bad, rare, seed, trace, from_spelled(trace, letters))
+        rare_at(bad, rare, seed, trace, from_fill_letters(trace, letters))
       })
 
       for harm in harms {
@@ -135,7 +135,7 @@ test "whatever the loader, each harm that a simple failure does at a finished cu
 
 test "a harm isn't left out because its failure shrinks to one with another" {
   trace = sketch(2, "0=a confirm 1=b")
-  findings = explore(trace, ample_limit, image => match spelled(trace, image) {
+  findings = explore(trace, ample_limit, image => match fill_letters(trace, image) {
     "ab" => :save(1)
     "a." => :jumble
     else => :nothing
@@ -170,7 +170,7 @@ test "a harm that only shows when a whole write vanishes isn't hidden by the tea
 
 test "nor by another write that does the same harm when it vanishes" {
   trace = sketch(4, "0=ab 2=cd confirm")
-  findings = explore(trace, ample_limit, image => match spelled(trace, image) {
+  findings = explore(trace, ample_limit, image => match fill_letters(trace, image) {
     "abcd" => :save(1)
     "..cd" | "ab.." | "...." => :nothing
     else => :jumble
@@ -183,7 +183,7 @@ test "nor by another write that does the same harm when it vanishes" {
 test "a tear that only does harm once a later write lands isn't hidden by one that does at once" {
   trace = sketch(3, "0=ab 2=c")
   findings = explore(trace, ample_limit, image => {
-    if spelled(trace, image) is ".b." | ".bc" | "a.c" { :jumble } else { :nothing }
+    if fill_letters(trace, image) is ".b." | ".bc" | "a.c" { :jumble } else { :nothing }
   })
 
   expect findings.failures.map(failure => failure.crash)
@@ -193,7 +193,7 @@ test "a tear that only does harm once a later write lands isn't hidden by one th
 test "a way isn't hidden by a simpler disk that was told with other faults, before a flush" {
   trace = sketch(3, "1=.b 0=a flush 1=c 0=.. 2=.")
   findings = explore(trace, ample_limit, image => {
-    if spelled(trace, image) is "a.." | "ac." { :jumble } else { :nothing }
+    if fill_letters(trace, image) is "a.." | "ac." { :jumble } else { :nothing }
   })
 
   expect findings.failures.map(failure => failure.crash)
@@ -226,12 +226,12 @@ test "the sound routines are safe, and the broken ones do the harm that's expect
 
 test "each routine fails on as many disks as it does under brute force" {
   session = Session.new(:built_in(each(BuiltIn.all)), 3, 2)
-  events = lettered_events(session.trace)
+  events = id_letter_events(session.trace)
   (disks, _) = disks_to_try(session.trace.sector_count, events)
   failing = disks.count(((cut, letters)) => {
     // Every routine confirms each save once, and in order.
     confirmed = events[..cut].count(event => event == :confirm)
-    bytes = session.load_bytes(from_lettered(letters)) else return confirmed > 0
+    bytes = session.load_bytes(from_id_letters(letters)) else return confirmed > 0
     not session.game.saves[max(confirmed - 1, 0)..].has(bytes)
   })
 

@@ -1,6 +1,6 @@
 import ./brute_force { brute_force }
 import ./routines/catalog { BuiltIn }
-import ./sketches { lettered_events }
+import ./sketches { id_letter_events }
 
 type SmallLimit = Int where 1 <= it <= 80
 
@@ -10,7 +10,7 @@ test "the report names just the saves that brute force finds too large, and tell
 ) {
   checked = Checked.new(Session.new(:built_in(routine), 3, 2), limit)
   trace = checked.session.trace
-  events = lettered_events(trace)
+  events = id_letter_events(trace)
 
   // For each save that's over the limit, the most states that one of its cuts has.
   var too_large = Map<Size, Int>()

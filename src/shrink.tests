@@ -1,11 +1,11 @@
 import ./brute_force { Moves, script, sector_count }
-import ./sketches { arbitrary_loader, each_state, shrunk_alone, sketch, spelled }
+import ./sketches { arbitrary_loader, each_state, shrunk_alone, sketch, fill_letters }
 
 // Shrinks a crash for a loader that finds a jumble on the listed disks, and is fine on the rest.
 fn shrunk(steps: Str, cut: Size, faults: [Fault], bad: [Str]) -> Crash {
   trace = sketch(3, steps)
   shrunk_alone(Crash { cut, faults }, trace, image => {
-    if bad.has(spelled(trace, image)) { :jumble } else { :save(9) }
+    if bad.has(fill_letters(trace, image)) { :jumble } else { :save(9) }
   }).crash
 }
 
@@ -33,7 +33,7 @@ test "a write that's replaced by an earlier one is told as a reordering" {
 test "a fault isn't kept for changing one harm into another" {
   trace = sketch(2, "0=a 1=b confirm")
   failure = shrunk_alone(Crash { cut: 3, faults: [:lost(0), :lost(1)] }, trace, image => {
-    match spelled(trace, image) {
+    match fill_letters(trace, image) {
       ".." => :nothing
       "ab" => :save(1)
       else => :jumble

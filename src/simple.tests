@@ -1,4 +1,4 @@
-import ./sketches { sketch, spelled }
+import ./sketches { sketch, fill_letters }
 import ./states { Unfinished }
 
 // Returns the examples that are added to none, if the game finds no save on just the listed disks.
@@ -6,7 +6,7 @@ fn examples(steps: Str, bad: [Str], coverage: Coverage = Coverage {}) -> List<Cr
   trace = sketch(3, steps)
   var failures = List<Failure>()
   add_missing_harms(edit failures, coverage, trace, image => {
-    if bad.has(spelled(trace, image)) { :nothing } else { :save(9) }
+    if bad.has(fill_letters(trace, image)) { :nothing } else { :save(9) }
   })
 
   failures.map(failure => failure.crash)

@@ -35,8 +35,8 @@ fn byte_for(letter: u8) -> u8 {
   if letter == '.' { 0 } else { letter }
 }
 
-// Returns the letter that each of a disk's sectors holds.
-pub fn spelled(trace: Trace, image: [Content]) -> Text {
+// Returns the letter that each sector of a sketch's disk is filled with.
+pub fn fill_letters(trace: Trace, image: [Content]) -> Text {
   var letters = ""
   for sector in 0..image.size {
     byte = trace.pool.disk(image).sector(sector)[0]
@@ -46,15 +46,16 @@ pub fn spelled(trace: Trace, image: [Content]) -> Text {
   letters
 }
 
-pub fn from_spelled(trace: Trace, letters: Str) -> List<Content> {
+pub fn from_fill_letters(trace: Trace, letters: Str) -> List<Content> {
   letters.bytes.map(letter => {
     at = trace.pool.sectors.find_where(sector => sector[0] == byte_for(letter))
     Content(at else panic("the trace writes each letter"))
   })
 }
 
-// A routine's sectors aren't filled with a letter, so these give each content a letter of its own.
-pub fn lettered(contents: [Content]) -> Text {
+// A routine's sectors aren't filled with a letter, so this makes one from each content's id: A for
+// the first that was written, B for the second, and so on.
+pub fn id_letters(contents: [Content]) -> Text {
   var letters = ""
   for content in contents {
     letters.push_char(if content == disk.blank { '.' } else { Char(u8(content + '@')) })
@@ -63,13 +64,13 @@ pub fn lettered(contents: [Content]) -> Text {
   letters
 }
 
-pub fn from_lettered(letters: Str) -> List<Content> {
+pub fn from_id_letters(letters: Str) -> List<Content> {
   letters.bytes.map(letter => if letter == '.' { disk.blank } else { Content(letter - '@') })
 }
 
-pub fn lettered_events(trace: Trace) -> List<Event> {
+pub fn id_letter_events(trace: Trace) -> List<Event> {
   trace.steps.map(step => match step.action {
-    :write(write) => Event.write(write.first, lettered(write.contents))
+    :write(write) => Event.write(write.first, id_letters(write.contents))
     :flush => :flush
     :confirm => :confirm
   })

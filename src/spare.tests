@@ -1,6 +1,6 @@
 import ./brute_force { brute_force }
 import ./sessions { ample_limit, explored, session_of }
-import ./sketches { from_lettered, lettered_events }
+import ./sketches { from_id_letters, id_letter_events }
 
 fn spare_in(lines: Str, saves: Int, limit: Int = ample_limit) -> List<Int> {
   flushes = named_flushes(session_of(lines, saves), limit)
@@ -86,12 +86,12 @@ fn lines_run(lines: [Text], saves: Int) -> List<Int> {
 fn cuts_without(line: Int, run: [Int], session: Session) -> List<(Int, Bool)> {
   var cuts: List<(Int, Bool)> = [(1, false)]  // Before the first step, the disk is blank.
   var events = List<brute_force.Event>(), confirmed: Size = 0
-  for at, event in lettered_events(session.trace) {
+  for at, event in id_letter_events(session.trace) {
     if run[at] == line { continue }
     events.push(event)
     if event == :confirm { confirmed = session.trace.steps[at].save }
     disks = brute_force(session.trace.sector_count, events)
-    loses = disks.any(disk => session.load(from_lettered(disk)).harm(confirmed) is not none)
+    loses = disks.any(disk => session.load(from_id_letters(disk)).harm(confirmed) is not none)
     cuts.push((disks.size, loses))
   }
 

@@ -6,13 +6,13 @@ import ./crash { Crash }
 import ./routines/catalog { BuiltIn }
 import ./session { Session }
 import ./sessions { ample_limit }
-import ./sketches { each_state, lettered, lettered_events, sketch, spelled }
+import ./sketches { each_state, id_letters, id_letter_events, sketch, fill_letters }
 
 // Returns each cut and disk that's visited, in order.
 fn visits(trace: Trace, limit: Int = ample_limit) -> (List<(Int, Text)>, Coverage) {
   var seen = List<(Int, Text)>()
   coverage = each_state(trace, limit, (cut, edit search) => {
-    seen.push((cut, spelled(trace, search.image())))
+    seen.push((cut, fill_letters(trace, search.image())))
   })
 
   (seen, coverage)
@@ -40,10 +40,10 @@ test "and on each routine's own trace" {
   trace = Session.new(:built_in(each(BuiltIn.all)), saves, sectors).trace
   var seen = List<(Int, Text)>()
   coverage = each_state(trace, ample_limit, (cut, edit search) => {
-    seen.push((cut, lettered(search.image())))
+    seen.push((cut, id_letters(search.image())))
   })
 
-  (expected, duplicates) = disks_to_try(trace.sector_count, lettered_events(trace))
+  (expected, duplicates) = disks_to_try(trace.sector_count, id_letter_events(trace))
   expect seen.sorted() == expected.sorted()
   expect coverage == Coverage { visited: expected.size, duplicates }
 }
@@ -115,13 +115,13 @@ test "the nearer states each restore one sector, and the state is then put back"
   trace = sketch(3, "0=abc")
   var nearer = List<Text>()
   _ = each_state(trace, ample_limit, (_, edit search) => {
-    if spelled(trace, search.image()) != ".b." { return }
+    if fill_letters(trace, search.image()) != ".b." { return }
     expect not search.any_nearer(image => {
-      nearer.push(spelled(trace, image))
+      nearer.push(fill_letters(trace, image))
       false
     })
 
-    expect search.any_nearer(_ => true) and spelled(trace, search.image()) == ".b."
+    expect search.any_nearer(_ => true) and fill_letters(trace, search.image()) == ".b."
   })
 
   expect nearer == ["ab.", ".bc"]

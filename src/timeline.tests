@@ -3,7 +3,7 @@ import ./crash { Fault }
 import ./disk { sector_size }
 import ./plain_disk { chosen_faults, plain_replay }
 import ./routines/catalog { BuiltIn }
-import ./sketches { from_lettered, lettered, lettered_events, sketch }
+import ./sketches { from_id_letters, id_letters, id_letter_events, sketch }
 
 fn told(routine: BuiltIn, cut: Size, faults: [Fault]) -> Text {
   tell(Session.new(:built_in(routine), 3, 4), Crash { cut, faults })
@@ -145,7 +145,7 @@ fn read_fate(step: Size, fate: Str) -> List<Fault> {
 
 // Checks each line of the timeline against the trace, and then does to a plain disk what it says.
 fn expect_timeline_tells_replay(trace: Trace, crash: Crash) {
-  events = lettered_events(trace)[..crash.cut]
+  events = id_letter_events(trace)[..crash.cut]
   flushed = (events.find_last_where(event => event == :flush) else -1) + 1
   text = steps_text(trace, crash)
   expect text.lines().last() == "     POWER CUT"
@@ -176,7 +176,7 @@ fn expect_timeline_tells_replay(trace: Trace, crash: Crash) {
   }
 
   expect told_faults.all(fault => crash.faults.has(fault))
-  expect plain_replay(trace.sector_count, events, told_faults) == lettered(crash.replay(trace))
+  expect plain_replay(trace.sector_count, events, told_faults) == id_letters(crash.replay(trace))
 }
 
 test "following a timeline by hand leaves the disk that was replayed" (
@@ -185,7 +185,7 @@ test "following a timeline by hand leaves the disk that was replayed" (
 ) {
   trace = sketch(sector_count, script(moves))
   for cut in 0..=moves.size {
-    faults = chosen_faults(lettered_events(trace)[..cut], choices)
+    faults = chosen_faults(id_letter_events(trace)[..cut], choices)
     for count in 0..=faults.size {
       expect_timeline_tells_replay(trace, Crash { cut, faults: faults[..count] })
     }
@@ -199,12 +199,12 @@ test "so does a routine's, and it ends with what the game loads from that disk" 
   session = Session.new(:built_in(routine), 4, 3)
   trace = session.trace
   for cut in 0..=trace.steps.size {
-    events = lettered_events(trace)[..cut]
+    events = id_letter_events(trace)[..cut]
     crash = Crash { cut, faults: chosen_faults(events, choices) }
     expect_timeline_tells_replay(trace, crash)
 
     loaded =
-      session.load_bytes(from_lettered(plain_replay(trace.sector_count, events, crash.faults)))
+      session.load_bytes(from_id_letters(plain_replay(trace.sector_count, events, crash.faults)))
     confirmed = events.count(event => event == :confirm)
     expect tell(session, crash)
       .contains("POWER CUT\n{plain_outcome(session.game, loaded, confirmed)}")

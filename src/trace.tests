@@ -1,8 +1,8 @@
-import ./sketches { sketch, spelled }
+import ./sketches { sketch, fill_letters }
 
 test "writes land in order, on a blank disk" {
   trace = sketch(3, "0=ab 1=cd")
-  expect [0, 1, 2].map(cut => spelled(trace, trace.image_after(cut))) == ["...", "ab.", "acd"]
+  expect [0, 1, 2].map(cut => fill_letters(trace, trace.image_after(cut))) == ["...", "ab.", "acd"]
 }
 
 test "a flush makes the steps up to it durable, but only once it has completed" {
