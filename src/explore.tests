@@ -48,7 +48,7 @@ fn bad_at(letters: Str, trace: Trace, image: [Content]) -> Loaded {
 
 // Returns the crashes with one lost write or one torn sector. Those that leave a duplicate are left
 // out, since a disk is told by the first cut that can leave it.
-fn single_faults(moves: Moves) -> List<Crash> {
+fn one_fault_crashes(moves: Moves) -> List<Crash> {
   var crashes = List<Crash>()
   for (cut, letters) in disks_to_try(sector_count, events_of(moves)).0 {
     events = events_of(moves[..cut])
@@ -67,7 +67,7 @@ test "whatever the loader, each way that takes one lost write or one torn sector
   first_seed: u64,
 ) {
   trace = sketch(sector_count, script(moves))
-  crashes = single_faults(moves)
+  crashes = one_fault_crashes(moves)
 
   // Few loaders have one way behind another, so each trace gets many.
   for offset in 0..30 {

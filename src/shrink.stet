@@ -1,4 +1,7 @@
 // Turns a crash that loses progress into a minimal one.
+//
+// A `try_` function replays what it makes, and only returns a failure. A `with_` function makes one
+// crash, and a `_candidates` function a list of them, which may do no harm at all.
 import ./crash { Crash, Fault }
 import ./disk { Content }
 import ./game { Harm, Loaded }
@@ -55,7 +58,8 @@ pub fn shrink(
 
   harm = harm_of(start, trace, load) else panic("a crash that's shrunk has to lose progress")
   var failure = Failure { crash: start, harm }
-  failure = same_harm(failure, [with_hidden_writes_lost(start, trace)], trace, load) else failure
+  failure =
+    try_candidates(failure, [with_hidden_writes_lost(start, trace)], trace, load) else failure
   var met = List<Crash>()
   loop {
     if known.get(failure.crash) is some(minimal) {
@@ -67,10 +71,10 @@ pub fn shrink(
 
     // Whole writes come first. Putting back one sector of a write that vanished would turn the
     // failure into a tear, which may do a different harm.
-    failure = with_whole_write_lost(failure, trace, load)
-      else with_fewer_faults(failure.crash, trace, load)
-      else same_harm(failure, with_earlier_cut(failure.crash, trace), trace, load)
-      else same_harm(failure, with_loss_as_reordering(failure.crash, trace), trace, load)
+    failure = try_losing_whole_write(failure, trace, load)
+      else try_dropping_fault(failure.crash, trace, load)
+      else try_candidates(failure, earlier_cut_candidates(failure.crash, trace), trace, load)
+      else try_candidates(failure, reordering_candidates(failure.crash, trace), trace, load)
       else break
   }
 
@@ -88,11 +92,11 @@ pub fn preferring_reordering(
   proved require failure.is_minimal(trace, load) and failure.crash.faults.size <= 1
   claim result.is_minimal(trace, load) and result.harm == failure.harm
 
-  same_harm(failure, with_loss_as_reordering(failure.crash, trace), trace, load) else failure
+  try_candidates(failure, reordering_candidates(failure.crash, trace), trace, load) else failure
 }
 
 // Any harm counts here, so that no fault is kept just because it changes how the game is broken.
-fn with_fewer_faults(crash: Crash, trace: Trace, load: pure fn([Content]) -> Loaded) -> Failure? {
+fn try_dropping_fault(crash: Crash, trace: Trace, load: pure fn([Content]) -> Loaded) -> Failure? {
   claim if result is some(found) { harm_of(found.crash, trace, load) == found.harm }
   claim if result is none {
     every at in 0..crash.faults.size { harm_of(crash.without_fault(at), trace, load) is none }
@@ -107,7 +111,7 @@ fn with_fewer_faults(crash: Crash, trace: Trace, load: pure fn([Content]) -> Loa
 }
 
 // Returns the first of the candidates that does the same harm as the failure.
-fn same_harm(
+fn try_candidates(
   failure: Failure,
   candidates: [Crash],
   trace: Trace,
@@ -124,7 +128,7 @@ fn same_harm(
 }
 
 // With this, a report only speaks of a tear if losing the whole write wouldn't do the same.
-fn with_whole_write_lost(
+fn try_losing_whole_write(
   failure: Failure,
   trace: Trace,
   load: pure fn([Content]) -> Loaded,
@@ -136,7 +140,7 @@ fn with_whole_write_lost(
     :torn(step, _) = fault else continue
     if tried.has(step) { continue }
     tried.push(step)
-    crash = replacing_faults(failure.crash, step, :lost(step))
+    crash = with_faults_replaced(failure.crash, step, :lost(step))
     if harm_of(crash, trace, load) == failure.harm { return Failure { crash, harm: failure.harm } }
   }
 
@@ -144,7 +148,7 @@ fn with_whole_write_lost(
 }
 
 // Given a crash with only tears, this loses each torn write that later ones cover the rest of. That
-// leaves the same disk, so it's a shortcut: `with_whole_write_lost` would lose them one at a time.
+// leaves the same disk, so it's a shortcut: `try_losing_whole_write` would lose them one at a time.
 fn with_hidden_writes_lost(crash: Crash, trace: Trace) -> Crash {
   var faults_by_step = List.filled(crash.cut, List<Fault>())
   for fault in crash.faults { faults_by_step[fault.step()].push(fault) }
@@ -166,7 +170,7 @@ fn with_hidden_writes_lost(crash: Crash, trace: Trace) -> Crash {
   Crash { cut: crash.cut, faults: faults_by_step.flat_map(faults => faults) }
 }
 
-fn with_earlier_cut(crash: Crash, trace: Trace) -> List<Crash> {
+fn earlier_cut_candidates(crash: Crash, trace: Trace) -> List<Crash> {
   var candidates = List<Crash>()
   for cut in trace.flushed_steps(crash.cut)..crash.cut {
     faults = crash.faults.filter(fault => fault.why_impossible(trace, cut) is none)
@@ -178,7 +182,7 @@ fn with_earlier_cut(crash: Crash, trace: Trace) -> List<Crash> {
 
 // A write that seems to have vanished may have been overwritten by an earlier one that landed late.
 // That needs less of the disk, since it drops nothing.
-fn with_loss_as_reordering(crash: Crash, trace: Trace) -> List<Crash> {
+fn reordering_candidates(crash: Crash, trace: Trace) -> List<Crash> {
   claim every other in result {
     other.cut == crash.cut and other.faults.size <= crash.faults.size
   }
@@ -190,7 +194,7 @@ fn with_loss_as_reordering(crash: Crash, trace: Trace) -> List<Crash> {
     for earlier in reverse trace.flushed_steps(crash.cut)..step {
       :write(write) = trace.steps[earlier].action else continue
       if overlap(write, lost) and crash.faults.all(other => other.step() != earlier) {
-        candidates.push(replacing_faults(crash, step, :late(earlier, step)))
+        candidates.push(with_faults_replaced(crash, step, :late(earlier, step)))
       }
     }
   }
@@ -201,7 +205,7 @@ fn with_loss_as_reordering(crash: Crash, trace: Trace) -> List<Crash> {
 fn overlap(a: Write, b: Write) -> Bool { a.covers(b.first) or b.covers(a.first) }
 
 // Returns the crash with `fault` in place of all the faults of this step.
-fn replacing_faults(crash: Crash, step: Size, fault: Fault) -> Crash {
+fn with_faults_replaced(crash: Crash, step: Size, fault: Fault) -> Crash {
   claim result.cut == crash.cut
   claim if crash.faults.any(other => other.step() == step) {
     result.faults.size <= crash.faults.size

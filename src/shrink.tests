@@ -68,11 +68,11 @@ fn plain_shrink(start: Crash, trace: Trace, load: pure fn([Content]) -> Loaded) 
   loop {
     crash = failure.crash
     tears = crash.faults.filter(fault => fault is :torn(_, _))
-    losses = tears.map(tear => replacing_faults(crash, tear.step(), :lost(tear.step())))
-    failure = same_harm(failure, losses, trace, load)
-      else with_fewer_faults(crash, trace, load)
-      else same_harm(failure, with_earlier_cut(crash, trace), trace, load)
-      else same_harm(failure, with_loss_as_reordering(crash, trace), trace, load)
+    losses = tears.map(tear => with_faults_replaced(crash, tear.step(), :lost(tear.step())))
+    failure = try_candidates(failure, losses, trace, load)
+      else try_dropping_fault(crash, trace, load)
+      else try_candidates(failure, earlier_cut_candidates(crash, trace), trace, load)
+      else try_candidates(failure, reordering_candidates(crash, trace), trace, load)
       else return failure
   }
 }

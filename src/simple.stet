@@ -110,7 +110,7 @@ fn failures_at(cut: Size, trace: Trace, load: pure fn([Content]) -> Loaded) -> L
   }
 
   var failures = List<Failure>()
-  crashes = single_faults(trace, cut).map(fault => Crash { cut, faults: [fault] })
+  crashes = losses_and_tears(trace, cut).map(fault => Crash { cut, faults: [fault] })
   for at, crash in crashes {
     invariant every done in crashes[..at] {
       if harm_of(done, trace, load) is some(harm) { failures.any(failure => failure.harm == harm) }
@@ -134,7 +134,7 @@ fn failures_at(cut: Size, trace: Trace, load: pure fn([Content]) -> Loaded) -> L
 
 // Lost writes come first, since a timeline prefers them to tears. A write that a later one replaces
 // is left out, as no single fault on it shows, and there can be hundreds.
-fn single_faults(trace: Trace, cut: Size) -> List<Fault> {
+fn losses_and_tears(trace: Trace, cut: Size) -> List<Fault> {
   require cut <= trace.steps.size
   claim every fault: Fault {
     if fault is not :late(_, _) and fault.why_impossible(trace, cut) is none {

@@ -130,13 +130,13 @@ fn plain_load(sample: Sample, saves: [List<u8>], sectors: [Meaning]) -> List<Mea
     }
 
     for rank, (parts, fits) in ranked {
-      is_taken = match how {
+      is_chosen = match how {
         :whole => fits
         :newest => rank == 0 and fits
         :unchecked => rank == 0
       }
 
-      if is_taken { return parts }
+      if is_chosen { return parts }
     }
   }
 

@@ -200,19 +200,22 @@ pub fn Plan.load(self, disk: Disk, game_sectors: SectorCount) -> List<u8>? {
 
 fn Plan.follow(self, line: LoadLine, disk: Disk, game_sectors: SectorCount) -> List<u8>? {
   candidates = line.places.filter_map(place => @candidate(place, disk, game_sectors))
-  taken = try choose(
+  chosen = try choose(
     line.how,
     candidates,
     start => record.read_checked(disk, start, game_sectors) is not none,
   )
-  disk.read(candidates[taken].start + 1, game_sectors)
+  disk.read(candidates[chosen].start + 1, game_sectors)
 }
 
 // Returns the position of the copy to take. They're given in the order that they were named.
 fn choose(how: How, candidates: [Candidate], fits: pure fn(Size) -> Bool) -> Size? {
-  claim if result is some(at) { at < candidates.size and is_taken(how, candidates, at, fits) }
+  claim if result is some(at) {
+    at < candidates.size and is_chosen(how, candidates, at, fits)
+  }
+
   claim if result is none {
-    every at in 0..candidates.size { not is_taken(how, candidates, at, fits) }
+    every at in 0..candidates.size { not is_chosen(how, candidates, at, fits) }
   }
 
   var best: Size? = none
@@ -234,7 +237,7 @@ fn choose(how: How, candidates: [Candidate], fits: pure fn(Size) -> Bool) -> Siz
   if how == :newest and not fits(candidates[first].start) { none } else { first }
 }
 
-spec fn is_taken(how: How, candidates: [Candidate], at: Int, fits: pure fn(Size) -> Bool) -> Bool {
+spec fn is_chosen(how: How, candidates: [Candidate], at: Int, fits: pure fn(Size) -> Bool) -> Bool {
   require 0 <= at < candidates.size
 
   (how == :unchecked or fits(candidates[at].start)) and every other in 0..candidates.size {

@@ -36,7 +36,7 @@ pub fn parse(text: [u8]) -> Plan {
     }
   }
 
-  reader.end_list()
+  reader.refuse_empty_list()
   plan = reader.plan
   if not plan.lists.any(list => list.has(:confirm)) {
     fail Refusal { line: none, reason: "a routine needs a confirm somewhere" }
@@ -108,7 +108,7 @@ fn Reader.add_place(edit self, place: Place, words: [Str]) {
 }
 
 fn Reader.begin_list(edit self, line_number: Int, words: [Str]) {
-  @end_list()
+  @refuse_empty_list()
   if @plan.load_lines.size > 0 { refuse("lists of steps have to come before the load lines") }
   if not words.is_empty() { refuse("nothing can follow save on its line") }
   if @plan.lists.size >= max_lists {
@@ -120,7 +120,7 @@ fn Reader.begin_list(edit self, line_number: Int, words: [Str]) {
 }
 
 // A list only turns out to be empty once it ends, but its own line is the one at fault.
-fn Reader.end_list(self) {
+fn Reader.refuse_empty_list(self) {
   if @plan.lists.last() is some(list) and list.is_empty() {
     fail Refusal { line: @last_save_line, reason: "this list has no steps" }
   }
@@ -158,7 +158,7 @@ fn Reader.parse_write(self, words: [Str]) -> Step {
 }
 
 fn Reader.add_load_line(edit self, words: [Str]) {
-  @end_list()
+  @refuse_empty_list()
   [word, _, ..] = words else refuse("a load line needs whole, newest or unchecked, and then places")
   how = How.from_name(word) else refuse("a load is whole, newest or unchecked, and not {word}")
 
