@@ -6,6 +6,7 @@ import ./crash { Crash }
 import ./explore { Findings }
 import ./notation
 import ./session { Session }
+import ./space { StateCount }
 import ./spare { NamedFlush }
 import ./states { Unfinished }
 import ./timeline
@@ -75,8 +76,11 @@ fn unfinished_text(save: Size, cuts: [Unfinished], limit: Int) -> Text {
     + "after step {largest.cut}, and --limit is {limit.with_commas()}.\n"
 }
 
-fn count_text(state_count: Int?) -> Text {
-  if state_count is some(count) { count.with_commas() } else { "over 9 quintillion" }
+fn count_text(state_count: StateCount) -> Text {
+  match state_count {
+    :exactly(count) => count.with_commas()
+    :too_many_to_count => "over 9 quintillion"
+  }
 }
 
 fn replay_command(session: Session, crash: Crash) -> Text {

@@ -27,7 +27,7 @@ test "a write that's only partly replaced can still do harm" {
 }
 
 test "nothing is added for an unfinished cut, or for a harm that takes two faults" {
-  coverage = Coverage { unfinished: [Unfinished { cut: 2, state_count: 2 }] }
+  coverage = Coverage { unfinished: [Unfinished { cut: 2, state_count: :exactly(2) }] }
   expect examples("0=a confirm", ["..."], coverage) == []
   expect examples("0=abc confirm", [".b."]) == []
 }

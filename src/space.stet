@@ -75,11 +75,24 @@ spec fn has_choices(
   }
 }
 
-// Returns none if it's too large for an Int.
-pub fn Space.state_count(self) -> Int? {
+// A large game's cut can have more states than an Int holds.
+pub type StateCount = exactly(Int) | too_many_to_count
+
+// A key to compare counts by. Too many to count is more than any exact number.
+pub fn StateCount.magnitude(self) -> i128 {
+  match self {
+    :exactly(count) => count
+    :too_many_to_count => i128.max_value()
+  }
+}
+
+pub fn Space.state_count(self) -> StateCount {
   var count = 1
-  for contents in @older { count = try count.checked_mul(contents.size + 1) }
-  count
+  for contents in @older {
+    count = count.checked_mul(contents.size + 1) else return :too_many_to_count
+  }
+
+  :exactly(count)
 }
 
 fn Space.allows(self, sector: Int, content: Content) -> Bool {

@@ -3,11 +3,12 @@ import parallel
 import ./checked { survives_every_crash }
 import ./explore
 import ./session { Session }
+import ./space { StateCount }
 import ./states
 
 // What's said of a flush that wasn't found to be needed. The count is that of the largest cut
-// without the flush, or none if it's too large for an Int.
-pub type Remark = spare | too_many_states(count: Int?)
+// without the flush.
+pub type Remark = spare | too_many_states(StateCount)
 
 pub data NamedFlush { line: Int, remark: Remark }
 

@@ -33,7 +33,7 @@ test "a flush isn't called spare if skipping it leaves too many states to finish
   // As written, the largest cut has 4 states. Without the first flush, one has 8.
   text = "copy a;save;write a data;flush;write a header;flush;confirm;load whole a"
   expect named_flushes(session_of(text, 1), 7)
-    == [NamedFlush { line: 4, remark: :too_many_states(8) }]
+    == [NamedFlush { line: 4, remark: :too_many_states(:exactly(8)) }]
   expect spare_in(text, 1, limit: 8) == [4]
 }
 
@@ -121,7 +121,7 @@ test "each flush is spare, needed or too large to judge, just as brute force fin
     most = cuts.map(((count, _)) => count).max() else panic("there's always a cut")
     expected.push(NamedFlush {
       line,
-      remark: if most <= limit { :spare } else { :too_many_states(most) },
+      remark: if most <= limit { :spare } else { :too_many_states(:exactly(most)) },
     })
   }
 

@@ -1,14 +1,15 @@
 // Goes through the disk states that a power cut could leave, for each cut of a trace in turn.
 import ./disk { Content, Image }
-import ./space { Space }
+import ./space { Space, StateCount }
 import ./trace { Trace }
 import ./walk { Walk }
 
-// A cut that has more states than the limit. The count is none if it's too large for an Int.
-pub data Unfinished { cut: Size, state_count: Int? }
+// A cut that has more states than the limit.
+pub data Unfinished { cut: Size, state_count: StateCount }
 
+// Returns the cut with the most states, or the first of those that tie.
 pub fn largest(cuts: [Unfinished]) -> Unfinished? {
-  cuts.max_by(each => (each.state_count is none, each.state_count else 0))
+  cuts.max_by(each => each.state_count.magnitude())
 }
 
 // `duplicates` counts the states that were skipped, as an earlier cut had left the same disk.

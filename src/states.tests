@@ -85,7 +85,7 @@ test "each state's explanation replays to that state" (moves: Moves) {
 test "a cut that's over the limit tries the simplest states, and is listed as unfinished" {
   (seen, coverage) = visits(sketch(3, "0=abc"), limit: 4)
   expect seen.map(((_, state)) => state) == ["...", "abc", ".bc", "a.c", "ab."]
-  expect coverage.unfinished == [Unfinished { cut: 1, state_count: 8 }]
+  expect coverage.unfinished == [Unfinished { cut: 1, state_count: :exactly(8) }]
 }
 
 test "a cut is unfinished exactly when it has more states than the limit" (
@@ -96,7 +96,7 @@ test "a cut is unfinished exactly when it has more states than the limit" (
   (seen, coverage) = visits(sketch(sector_count, script(moves)), limit)
   for cut in 0..=moves.size {
     states = brute_force(sector_count, events_of(moves[..cut]))
-    is_listed = coverage.unfinished.has(Unfinished { cut, state_count: states.size })
+    is_listed = coverage.unfinished.has(Unfinished { cut, state_count: :exactly(states.size) })
     expect is_listed == (states.size > limit)
     if is_listed { continue }
 
@@ -106,9 +106,21 @@ test "a cut is unfinished exactly when it has more states than the limit" (
   }
 }
 
-test "a count that's too large for an Int is none" {
+test "a cut can have too many states to count" {
   (_, coverage) = visits(sketch(70, "0={"a".repeat(70)}"), limit: 1)
-  expect coverage.unfinished == [Unfinished { cut: 1, state_count: none }]
+  expect coverage.unfinished == [Unfinished { cut: 1, state_count: :too_many_to_count }]
+}
+
+test "too many states to count are more than any number, and a tie goes to the first cut" {
+  counts: List<StateCount> = [
+    :exactly(8),
+    :exactly(Int.max_value()),
+    :too_many_to_count,
+    :too_many_to_count,
+  ]
+  cuts = List.filled_by(counts.size, cut => Unfinished { cut, state_count: counts[cut] })
+  expect largest(cuts[..2]) == cuts[1]
+  expect largest(cuts) == cuts[2]
 }
 
 test "the nearer states each restore one sector, and the state is then put back" {
