@@ -1,16 +1,14 @@
 // A session, with what exploring it found. The report and the exit code are made from these alone.
-import ./crash { Crash }
 import ./explore { Findings }
-import ./session { Session }
-import ./shrink
+import ./session { Session, survives_every_crash }
 import ./simple
-import ./spare { NamedFlush }
+import ./spare { FileRun, JudgedFlush }
 
-// `named_flushes` is none if spare flushes weren't looked for.
+// `flushes` is none if spare flushes weren't looked for.
 pub type Checked {
   pub readonly session: Session,
   pub readonly findings: Findings,
-  pub readonly named_flushes: List<NamedFlush>?,
+  pub readonly flushes: List<JudgedFlush>?,
 }
   // Every failure replays with the routine's own loader, and needs each of its faults.
   claim every failure in @findings.failures {
@@ -27,44 +25,28 @@ pub type Checked {
   )
   // No crash at all loses progress with a routine that's called safe.
   claim if @findings.verdict() == :safe { survives_every_crash(@session) }
-  // Nor does any if a flush that's called spare is skipped.
-  claim if @named_flushes is some(flushes) {
-    every flush in flushes {
-      if flush.remark == :spare { spare.is_spare(@session, flush.line) }
-    }
-  }
-  // Each flush that a save takes is either named or really needed.
-  claim if @named_flushes is some(flushes) {
-    every line: Int {
-      if spare.is_taken(@session, line) {
-        flushes.any(flush => flush.line == line) or spare.is_needed(@session, line)
-      }
-    }
+  // Each flush that a save takes is judged, and is only called spare or needed if it really is.
+  claim if @flushes is some(judged) {
+    FileRun.of(@session) is some(run) and run.is_judged_by(judged)
   }
 
 // Spare flushes are only looked for if they're wanted, and the routine is a file that's safe.
 pub fn Checked.new(take session: Session, limit: Int, wants_spare: Bool = false) -> Checked {
   claim identical(result.session, session)
-  claim (result.named_flushes is not none)
+  claim (result.flushes is not none)
     == (wants_spare and session.routine is :file(_, _) and result.findings.verdict() == :safe)
 
   // Looking for them changes nothing else.
   claim result.findings == findings_of(session, limit)
 
   findings = findings_of(session, limit)
-  looks = wants_spare and session.routine is :file(_, _) and findings.verdict() == :safe
-  named_flushes: List<NamedFlush>? = if looks { spare.named_flushes(session, limit) } else { none }
-  Checked { session, findings, named_flushes }
+  if wants_spare and findings.verdict() == :safe and FileRun.of(session) is some(run) {
+    return Checked { session, findings, flushes: run.judge_flushes(limit) }
+  }
+
+  Checked { session, findings, flushes: none }
 }
 
 fn findings_of(session: Session, limit: Int) -> Findings {
   explore.explore(session.trace, limit, image => session.load(image))
-}
-
-pub spec fn survives_every_crash(session: Session) -> Bool {
-  every crash: Crash {
-    if crash.is_possible(session.trace) {
-      shrink.harm_of(crash, session.trace, image => session.load(image)) is none
-    }
-  }
 }

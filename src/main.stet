@@ -4,7 +4,7 @@ import io
 import parallel
 import system
 import unicode
-import ./checked { Checked, survives_every_crash }
+import ./checked { Checked }
 import ./crash { Crash, Fault }
 import ./explore { Verdict }
 import ./game { SaveCount, SectorCount }
@@ -13,7 +13,7 @@ import ./report
 import ./routines/catalog { BuiltIn }
 import ./routines/plan_text
 import ./routines/routine { Routine }
-import ./session { Session }
+import ./session { Session, survives_every_crash }
 import ./shrink
 import ./timeline
 

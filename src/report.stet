@@ -7,7 +7,7 @@ import ./explore { Findings }
 import ./notation
 import ./session { Session }
 import ./space { StateCount }
-import ./spare { NamedFlush }
+import ./spare { JudgedFlush }
 import ./states { Unfinished }
 import ./timeline
 
@@ -19,7 +19,7 @@ pub fn write(results: [Checked], limit: Int) -> Text {
 }
 
 fn section(checked: Checked, limit: Int) -> Text {
-  Checked { session, findings, named_flushes } = checked
+  Checked { session, findings, flushes } = checked
   coverage = findings.coverage
   var text = "== {session.routine.title()}: {headline(findings)}\n"
   text.add("{session.routine.summary(session.game.saves.size)}.\n")
@@ -27,7 +27,7 @@ fn section(checked: Checked, limit: Int) -> Text {
     "Disks: {coverage.visited.with_commas()} tried, {findings.failing.with_commas()} failed, "
   )
   text.add("{coverage.duplicates.with_commas()} skipped as duplicates.\n")
-  if named_flushes is some(flushes) { text.add(spare_text(flushes, limit)) }
+  if flushes is some(judged) { text.add(flushes_text(judged, limit)) }
   for save, cuts in coverage.unfinished.group_by(each => session.trace.steps[each.cut - 1].save) {
     text.add(unfinished_text(save, cuts, limit))
   }
@@ -56,13 +56,17 @@ fn headline(findings: Findings) -> Text {
   }
 }
 
-fn spare_text(flushes: [NamedFlush], limit: Int) -> Text {
-  if flushes.is_empty() { return "No spare flush was found.\n" }
-  flushes.map(flush => flush_text(flush, limit)).join("")
+fn flushes_text(flushes: [JudgedFlush], limit: Int) -> Text {
+  lines = flushes.filter_map(flush => flush_text(flush, limit))
+  if lines.is_empty() { "No spare flush was found.\n" } else { lines.join("") }
 }
 
-fn flush_text(flush: NamedFlush, limit: Int) -> Text {
-  match flush.remark {
+fn flush_text(flush: JudgedFlush, limit: Int) -> Text? {
+  // A user keeps each flush that isn't named, so it has to be needed.
+  claim (result is none) == (flush.judgment == :needed)
+
+  match flush.judgment {
+    :needed => none
     :spare => "The flush on line {flush.line} is spare.\n"
     :too_many_states(count) => "The flush on line {flush.line} has too many states to judge: "
       + "{count_text(count)} without it, and --limit is {limit.with_commas()}.\n"
@@ -71,7 +75,7 @@ fn flush_text(flush: NamedFlush, limit: Int) -> Text {
 
 // Names the save's largest cut, since a limit that covers that one will finish the save.
 fn unfinished_text(save: Size, cuts: [Unfinished], limit: Int) -> Text {
-  largest = states.largest(cuts) else panic("a group isn't empty")
+  largest = states.largest(cuts)
   "Save {save} has too many states to finish: {count_text(largest.state_count)} "
     + "after step {largest.cut}, and --limit is {limit.with_commas()}.\n"
 }

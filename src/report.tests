@@ -54,7 +54,7 @@ test "the summary gives each routine the verdict of its own section" {
 }
 
 test "a flush's states are counted as an unfinished save's are, even if no Int holds them" {
-  expect flush_text(NamedFlush { line: 6, remark: :too_many_states(:too_many_to_count) }, 1000)
+  expect flush_text(JudgedFlush { line: 6, judgment: :too_many_states(:too_many_to_count) }, 1000)
     == "The flush on line 6 has too many states to judge: over 9 quintillion without it, "
       + "and --limit is 1,000.\n"
 }

@@ -1,7 +1,9 @@
 // One routine's run over a playthrough: what it did to the disk, and how it reads a disk back.
+import ./crash { Crash }
 import ./disk { Content, sector_size }
 import ./game { Loaded, Playthrough, SaveCount, SectorCount }
 import ./routines/routine { Routine }
+import ./shrink
 import ./trace { Trace }
 
 pub type Session {
@@ -30,16 +32,6 @@ pub fn Session.new(
   Session { routine, game, game_sectors, trace }
 }
 
-// Returns the same run, but with the flush on this line of the routine's file skipped in every
-// save.
-pub fn Session.without_flush(self, line: Int) -> Session {
-  claim @routine is :file(path, plan) and result.routine == :file(path, plan.without_flush(line))
-  claim result.game.saves.size == @game.saves.size and result.game_sectors == @game_sectors
-
-  :file(path, plan) = @routine else panic("only a file has lines")
-  Session.new(:file(path, plan.without_flush(line)), @game.saves.size, @game_sectors)
-}
-
 // Runs the routine's loader, which sees nothing but the disk.
 pub fn Session.load_bytes(self, image: [Content]) -> List<u8>? {
   @routine.load(@trace.pool.disk(image), @game_sectors)
@@ -54,4 +46,12 @@ pub fn Session.load(self, image: [Content]) -> Loaded {
 
   bytes = @load_bytes(image) else return :nothing
   @game.identify(bytes)
+}
+
+pub spec fn survives_every_crash(session: Session) -> Bool {
+  every crash: Crash {
+    if crash.is_possible(session.trace) {
+      shrink.harm_of(crash, session.trace, image => session.load(image)) is none
+    }
+  }
 }

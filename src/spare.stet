@@ -1,65 +1,76 @@
-// Finds the flushes that a routine file could do without.
+// Judges each flush of a routine file, to find those that it could do without.
 import parallel
-import ./checked { survives_every_crash }
 import ./explore
-import ./session { Session }
+import ./game { SaveCount, SectorCount }
+import ./routines/plan { Plan }
+import ./session { Session, survives_every_crash }
 import ./space { StateCount }
 import ./states
 
-// What's said of a flush that wasn't found to be needed. The count is that of the largest cut
-// without the flush.
-pub type Remark = spare | too_many_states(StateCount)
+// What comes of skipping one flush.
+pub type Judgment =
+  | spare                        // no crash loses progress
+  | needed                       // some crash does
+  | too_many_states(StateCount)  // none was found, but its largest cut has this many states
 
-pub data NamedFlush { line: Int, remark: Remark }
+pub data JudgedFlush { line: Int, judgment: Judgment }
 
-// Returns the flushes that are spare or can't be judged within the limit, in the file's order. Each
-// is judged alone.
-pub fn named_flushes(session: Session, limit: Int) -> List<NamedFlush> {
+// What it takes to run a file's session again.
+pub type FileRun { path: Text, plan: Plan, save_count: SaveCount, game_sectors: SectorCount }
+
+// Returns none for a built-in routine, which has no lines to skip.
+pub fn FileRun.of(session: Session) -> FileRun? {
+  claim (result is not none) == (session.routine is :file(_, _))
+  claim if result is some(run) {
+    session.routine == :file(run.path, run.plan)
+      and run.save_count == session.game.saves.size
+      and run.game_sectors == session.game_sectors
+  }
+
+  :file(path, plan) = session.routine else return none
+  FileRun { path, plan, save_count: session.game.saves.size, game_sectors: session.game_sectors }
+}
+
+// Returns the flushes that the saves take, in the file's order. Each is judged alone.
+pub fn FileRun.judge_flushes(self, limit: Int) -> List<JudgedFlush> {
   require limit > 0
-  claim every flush in result { is_taken(session, flush.line) }
-  claim every flush in result {
-    if flush.remark == :spare { is_spare(session, flush.line) }
+  claim @is_judged_by(result)
+
+  lines = @plan.flushes_taken(@save_count)
+  parallel.map(lines, line => JudgedFlush { line, judgment: @judge(line, limit) })
+}
+
+// Says whether these are just the flushes that the saves take, and each has the right judgment.
+pub spec fn FileRun.is_judged_by(self, flushes: [JudgedFlush]) -> Bool {
+  (every line: Int {
+    @plan.takes_flush(@save_count, line) == flushes.any(flush => flush.line == line)
+  }) and every flush in flushes { is_right(flush.judgment, @without_flush(flush.line)) }
+}
+
+spec fn is_right(judgment: Judgment, trial: Session) -> Bool {
+  match judgment {
+    :spare => survives_every_crash(trial)
+    :needed => not survives_every_crash(trial)
+    :too_many_states(_) => true
   }
-
-  // A user keeps each flush that isn't named, so it has to be needed.
-  claim every line: Int {
-    if is_taken(session, line) {
-      result.any(flush => flush.line == line) or is_needed(session, line)
-    }
-  }
-
-  :file(_, plan) = session.routine else return []
-  lines = plan.flushes_taken(session.game.saves.size)
-  parallel.map(lines, line => judge(session, line, limit)).filter_map(flush => flush)
 }
 
-// A save takes this flush, and no crash at all would lose progress if every save skipped it.
-pub spec fn is_spare(session: Session, line: Int) -> Bool {
-  is_taken(session, line) and survives_every_crash(session.without_flush(line))
-}
-
-// A save takes this flush, and some crash would lose progress if every save skipped it.
-pub spec fn is_needed(session: Session, line: Int) -> Bool {
-  is_taken(session, line) and not survives_every_crash(session.without_flush(line))
-}
-
-pub spec fn is_taken(session: Session, line: Int) -> Bool {
-  session.routine is :file(_, plan) and plan.takes_flush(session.game.saves.size, line)
-}
-
-// Returns none if the flush is needed.
-fn judge(session: Session, line: Int, limit: Int) -> NamedFlush? {
+fn FileRun.judge(self, line: Int, limit: Int) -> Judgment {
   require limit > 0
-  claim if result is some(flush) {
-    flush.line == line
-      and if flush.remark == :spare { survives_every_crash(session.without_flush(line)) }
-  } else {
-    not survives_every_crash(session.without_flush(line))
-  }
+  claim is_right(result, @without_flush(line))
 
-  trial = session.without_flush(line)
-  outcome = explore.find_loss(trial.trace, limit, image => trial.load(image))
-  :no_loss(coverage) = outcome else return none
-  largest = states.largest(coverage.unfinished) else return NamedFlush { line, remark: :spare }
-  NamedFlush { line, remark: :too_many_states(largest.state_count) }
+  trial = @without_flush(line)
+  match explore.find_loss(trial.trace, limit, image => trial.load(image)) {
+    :loss(_) => :needed
+    :no_loss(coverage) if coverage.unfinished.is_empty() => :spare
+    :no_loss(coverage) => :too_many_states(states.largest(coverage.unfinished).state_count)
+  }
+}
+
+// Runs the file again, with the flush on this line skipped in every save.
+fn FileRun.without_flush(self, line: Int) -> Session {
+  claim result.routine == :file(@path, @plan.without_flush(line))
+  claim result.game.saves.size == @save_count and result.game_sectors == @game_sectors
+
+  Session.new(:file(@path, @plan.without_flush(line)), @save_count, @game_sectors)
 }

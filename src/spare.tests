@@ -2,10 +2,12 @@ import ./brute_force { brute_force }
 import ./sessions { ample_limit, explored, session_of }
 import ./sketches { from_id_letters, id_letter_events }
 
+fn run_of(session: Session) -> FileRun { FileRun.of(session) else panic("it's a file") }
+
 fn spare_in(lines: Str, saves: Int, limit: Int = ample_limit) -> List<Int> {
-  flushes = named_flushes(session_of(lines, saves), limit)
-  expect flushes.all(flush => flush.remark == :spare)
-  flushes.map(flush => flush.line)
+  flushes = run_of(session_of(lines, saves)).judge_flushes(limit)
+  expect flushes.all(flush => flush.judgment is :spare | :needed)
+  flushes.filter(flush => flush.judgment == :spare).map(flush => flush.line)
 }
 
 test "a flush that the first save could skip is needed once there's an older save to lose" {
@@ -32,8 +34,10 @@ test "a flush that's alone in its list can be needed" {
 test "a flush isn't called spare if skipping it leaves too many states to finish" {
   // As written, the largest cut has 4 states. Without the first flush, one has 8.
   text = "copy a;save;write a data;flush;write a header;flush;confirm;load whole a"
-  expect named_flushes(session_of(text, 1), 7)
-    == [NamedFlush { line: 4, remark: :too_many_states(:exactly(8)) }]
+  expect run_of(session_of(text, 1)).judge_flushes(7) == [
+    JudgedFlush { line: 4, judgment: :too_many_states(:exactly(8)) },
+    JudgedFlush { line: 6, judgment: :needed },
+  ]
   expect spare_in(text, 1, limit: 8) == [4]
 }
 
@@ -83,11 +87,11 @@ fn lines_run(lines: [Text], saves: Int) -> List<Int> {
 
 // Takes the line's steps out of the run as it was written, and cuts the power after each other one.
 // Returns how many disks each cut can leave, and whether any of them loses progress.
-fn cuts_without(line: Int, run: [Int], session: Session) -> List<(Int, Bool)> {
+fn cuts_without(line: Int, step_lines: [Int], session: Session) -> List<(Int, Bool)> {
   var cuts: List<(Int, Bool)> = [(1, false)]  // Before the first step, the disk is blank.
   var events = List<brute_force.Event>(), confirmed: Size = 0
   for at, event in id_letter_events(session.trace) {
-    if run[at] == line { continue }
+    if step_lines[at] == line { continue }
     events.push(event)
     if event == :confirm { confirmed = session.trace.steps[at].save }
     disks = brute_force(session.trace.sector_count, events)
@@ -106,24 +110,27 @@ test "each flush is spare, needed or too large to judge, just as brute force fin
 ) {
   lines = file_lines(sound, extras)
   session = session_of(lines.join(";"), saves)
-  run = lines_run(lines, saves)
-  var expected = List<NamedFlush>()
-  for line in Set.of(run.filter(line => lines[line - 1] == "flush")).keys().sorted() {
-    cuts = cuts_without(line, run, session)
-    if cuts.any(((count, loses)) => loses and count <= limit) { continue }
+  run = run_of(session)
+  step_lines = lines_run(lines, saves)
+  var expected = List<JudgedFlush>()
+  for line in Set.of(step_lines.filter(line => lines[line - 1] == "flush")).keys().sorted() {
+    cuts = cuts_without(line, step_lines, session)
+    most = cuts.map(((count, _)) => count).max() else panic("there's always a cut")
 
     // Past the limit, a loss only counts if it's among the disks that `check` would try.
-    if cuts.any(((_, loses)) => loses)
-        and explored(session.without_flush(line), limit).verdict() == :loses_progress {
-      continue
+    is_needed = cuts.any(((count, loses)) => loses and count <= limit)
+      or (cuts.any(((_, loses)) => loses)
+        and explored(run.without_flush(line), limit).verdict() == :loses_progress)
+    judgment: Judgment = if is_needed {
+      :needed
+    } else if most <= limit {
+      :spare
+    } else {
+      :too_many_states(:exactly(most))
     }
 
-    most = cuts.map(((count, _)) => count).max() else panic("there's always a cut")
-    expected.push(NamedFlush {
-      line,
-      remark: if most <= limit { :spare } else { :too_many_states(:exactly(most)) },
-    })
+    expected.push(JudgedFlush { line, judgment })
   }
 
-  expect named_flushes(session, limit) == expected
+  expect run.judge_flushes(limit) == expected
 }

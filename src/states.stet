@@ -8,8 +8,10 @@ import ./walk { Walk }
 pub data Unfinished { cut: Size, state_count: StateCount }
 
 // Returns the cut with the most states, or the first of those that tie.
-pub fn largest(cuts: [Unfinished]) -> Unfinished? {
-  cuts.max_by(each => each.state_count.magnitude())
+pub fn largest(cuts: [Unfinished]) -> Unfinished {
+  require not cuts.is_empty()
+
+  cuts.max_by(each => each.state_count.magnitude()) else panic("there's a cut")
 }
 
 // `duplicates` counts the states that were skipped, as an earlier cut had left the same disk.
