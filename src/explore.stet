@@ -1,11 +1,12 @@
 // Runs a loader on every state of a trace, and finds each way that it loses progress.
-import ./crash { Crash, Fault }
+import ./crash { Crash }
 import ./disk { Content, Image }
 import ./game { Harm, Loaded }
 import ./shrink { Failure }
 import ./simple
 import ./states { Coverage, Search }
-import ./trace { Step, Trace }
+import ./trace { Trace }
+import ./ways { Way }
 
 // `failing` counts the states that lose progress. `failures` has one example of each way.
 pub data Findings { coverage: Coverage, failing: Int, failures: List<Failure> }
@@ -70,8 +71,7 @@ pub fn explore(trace: Trace, limit: Int, load: pure fn([Content]) -> Loaded) -> 
     // What's known is of little use to a later cut, and would pile up.
     if replace(edit known_cut, cut) != cut { known.clear() }
     failure = shrink.shrink(crash, trace, edit known, load)
-    edit example = examples.get_or_insert(way_of(failure, trace), failure)
-    if rank(failure, trace) < rank(example, trace) { example = failure }
+    ways.keep_best(edit examples, failure, trace)
   }
 
   var failures = examples.values()
@@ -125,38 +125,3 @@ pub fn find_loss(trace: Trace, limit: Int, load: pure fn([Content]) -> Loaded) -
 // tear together, there's a state for each pair of sectors, and only one of them is shrunk. States
 // with a single tear are few, so they're all shrunk.
 data Shape { cut: Size, harm: Harm, steps: List<Size> }
-
-// The best example has the fewest faults, and then a confirmed save at stake. Lower is better.
-fn rank(failure: Failure, trace: Trace) -> (Int, Bool) {
-  (failure.crash.faults.size, trace.confirmed_save(failure.crash.cut) == 0)
-}
-
-// What's left of a failure if you ignore which save and which sectors it happens to.
-data Way { harm: Harm, last_step: Text?, faults: List<(FaultKind, Text)> }
-
-type FaultKind = lost | torn | late
-
-fn way_of(failure: Failure, trace: Trace) -> Way {
-  var faults = List<(FaultKind, Text)>()
-  for fault in failure.crash.faults {
-    faults.push_unique((kind_of(fault), role_of(trace.steps[fault.step()])))
-  }
-
-  faults.sort_by(((kind, role)) => (Int(kind), role[..]))
-  last_step = trace.steps[..failure.crash.cut].last().map(step => role_of(step))
-  Way { harm: failure.harm, last_step, faults }
-}
-
-table kind_of(fault: Fault) -> FaultKind {
-  :lost(_)    => :lost
-  :torn(_, _) => :torn
-  :late(_, _) => :late
-}
-
-fn role_of(step: Step) -> Text {
-  match step.action {
-    :write(write) => "write {write.label}"
-    :flush => "flush"
-    :confirm => "confirm"
-  }
-}

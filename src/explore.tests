@@ -7,6 +7,7 @@ import ./sketches {
   arbitrary_loader, each_state, from_id_letters, from_fill_letters, id_letter_events, shrunk_alone,
   sketch, fill_letters,
 }
+import ./ways { way_of }
 
 test "whatever the loader, each failing state is counted, and something is reported if any is" (
   moves: Moves,
@@ -73,11 +74,11 @@ test "whatever the loader, each way that takes one lost write or one torn sector
   for offset in 0..30 {
     seed = first_seed +% u64(offset)
     findings = explore(trace, ample_limit, image => arbitrary_loader(seed, image))
-    ways = findings.failures.map(failure => way_of(failure, trace))
+    found_ways = findings.failures.map(failure => way_of(failure, trace))
     for crash in crashes {
       if shrink.harm_of(crash, trace, image => arbitrary_loader(seed, image)) is none { continue }
       failure = shrunk_alone(crash, trace, image => arbitrary_loader(seed, image))
-      if failure.crash == crash { expect ways.has(way_of(failure, trace)) }
+      if failure.crash == crash { expect found_ways.has(way_of(failure, trace)) }
     }
   }
 }
@@ -277,12 +278,12 @@ test "a journal that's cleared lazily only fails in the save after" {
 test "for these routines, shrinking every failing state finds no other way" {
   session = Session.new(:built_in(each(BuiltIn.all)), 3, each(2, 3))
   trace = session.trace
-  var ways = Set<Way>()
+  var found_ways = Set<Way>()
   _ = each_state(trace, ample_limit, (cut, edit search) => {
     if session.load(search.image()).harm(trace.confirmed_save(cut)) is none { return }
     crash = Crash.explaining(trace, cut, search.image())
-    ways.add(way_of(shrunk_alone(crash, trace, image => session.load(image)), trace))
+    found_ways.add(way_of(shrunk_alone(crash, trace, image => session.load(image)), trace))
   })
 
-  expect Set.of(explored(session).failures.map(failure => way_of(failure, trace))) == ways
+  expect Set.of(explored(session).failures.map(failure => way_of(failure, trace))) == found_ways
 }

@@ -7,6 +7,7 @@ import ./game { Loaded }
 import ./shrink { Failure, harm_of }
 import ./states { Coverage }
 import ./trace { Trace, Write }
+import ./ways
 
 // Says whether the crash has no fault, or just one lost write or torn sector, without which the
 // game loads properly.
@@ -51,17 +52,26 @@ pub fn add_missing_harms(
       and every earlier in 0..at { failures[earlier].harm != failures[at].harm }
   }
 
-  // Each example has a confirmed save at stake. Before there's one, corruption is the only harm, so
-  // the search can't miss it.
-  candidates =
-    simple_failures(coverage, trace, load).sorted_by(failure => failure.crash.faults.size)
+  candidates = simple_failures(coverage, trace, load)
+    .sorted_by(failure => (ways.rank(failure, trace), tie_break(failure.crash)))
   for candidate in candidates {
     if failures.any(failure => failure.harm == candidate.harm) { continue }
     failures.push(shrink.preferring_reordering(candidate, trace, load))
   }
 }
 
-// Returns those at the finished cuts, earliest first.
+// Of simple failures that rank the same, the best has the earliest cut, then no tear, and then the
+// earliest write and the lowest sector. Lower is better.
+fn tie_break(crash: Crash) -> (Size, Bool, Size, Size) {
+  match crash.faults {
+    [] => (crash.cut, false, 0, 0)
+    [:lost(step)] => (crash.cut, false, step, 0)
+    [:torn(step, sector)] => (crash.cut, true, step, sector)
+    else => panic("a simple failure has at most one lost write or torn sector")
+  }
+}
+
+// Returns those at the finished cuts.
 fn simple_failures(
   coverage: Coverage,
   trace: Trace,
@@ -132,8 +142,8 @@ fn failures_at(cut: Size, trace: Trace, load: pure fn([Content]) -> Loaded) -> L
   failures
 }
 
-// Lost writes come first, since a timeline prefers them to tears. A write that a later one replaces
-// is left out, as no single fault on it shows, and there can be hundreds.
+// Returns each lost write and torn sector that the cut allows. A write that a later one replaces is
+// left out, as no single fault on it shows, and there can be hundreds.
 fn losses_and_tears(trace: Trace, cut: Size) -> List<Fault> {
   require cut <= trace.steps.size
   claim every fault: Fault {

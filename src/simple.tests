@@ -22,6 +22,11 @@ test "at that cut, a vanished write is preferred to a torn one, and a reordering
   expect examples("0=a 0=b confirm", ["a.."]) == [Crash { cut: 3, faults: [:late(0, 1)] }]
 }
 
+test "after that, it's the earliest write, and then the lowest sector" {
+  expect examples("2=c 0=a confirm", ["..c", "a.."]) == [Crash { cut: 3, faults: [:lost(0)] }]
+  expect examples("0=abc confirm", ["ab.", "a.c"]) == [Crash { cut: 2, faults: [:torn(0, 1)] }]
+}
+
 test "a write that's only partly replaced can still do harm" {
   expect examples("0=ab 0=c confirm", ["c.."]) == [Crash { cut: 3, faults: [:lost(0)] }]
 }
