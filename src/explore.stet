@@ -2,9 +2,10 @@
 import ./crash { Crash }
 import ./disk { Content, Image }
 import ./game { Harm, Loaded }
+import ./losses { Losses, are_finished_cuts_safe }
 import ./shrink { Failure }
 import ./simple
-import ./states { Coverage, Search }
+import ./states { Coverage }
 import ./trace { Trace }
 import ./ways { Way }
 
@@ -37,34 +38,25 @@ pub fn explore(trace: Trace, limit: Int, load: pure fn([Content]) -> Loaded) -> 
     }
   }
 
-  confirmed_at = List.filled_by(trace.steps.size + 1, cut => trace.confirmed_save(cut))
   var failing = 0, examples = Map<Way, Failure>()
   var shrunk = Set<Shape>()
   var known = shrink.Known(), known_cut = 0
-  var search = Search.new(trace, limit)
-  while search.next() {
+  var losses = Losses.new(trace, limit)
+  while losses.next(load) is some(harm) {
     invariant every _, example in examples { example.is_minimal(trace, load) }
 
     // Any failing disk leaves an example to show.
     invariant failing >= 0 and (failing > 0) == (examples.size > 0)
-    invariant if failing == 0 { shrunk.size == 0 }
-    invariant if failing == 0 {
-      every visit in search.visits {
-        visit.cut <= trace.steps.size
-          and load(visit.image).harm(trace.confirmed_save(visit.cut)) is none
-      }
-    }
+    invariant if failing == 0 { shrunk.size == 0 and losses.is_at_start() }
 
-    cut = search.cut
-    confirmed = confirmed_at[cut]
-    harm = load(search.image()).harm(confirmed) else continue
     failing += 1
 
     // Most failing states only add damage to a simpler one that does the same harm, and has had its
     // own visit. Shrinking those would be slow. The very first is always shrunk.
-    if failing > 1 and search.any_nearer(image => load(image).harm(confirmed) == harm) { continue }
+    if failing > 1 and losses.has_simpler(harm, load) { continue }
 
-    crash = Crash.explaining(trace, cut, search.image())
+    crash = losses.crash()
+    cut = crash.cut
     steps = crash.faults.map(fault => fault.step())
     if steps.size > 1 and not shrunk.add(Shape { cut, harm, steps }) { continue }
 
@@ -74,51 +66,32 @@ pub fn explore(trace: Trace, limit: Int, load: pure fn([Content]) -> Loaded) -> 
     ways.keep_best(edit examples, failure, trace)
   }
 
-  var failures = examples.values()
-  if failing > 0 {
-    simple.add_missing_harms(edit failures, search.coverage, trace, load)
-  }
+  // If no disk failed, there's no harm to miss, and looking for one would only take time.
+  coverage = losses.search.coverage
+  if failing == 0 { return Findings { coverage, failing, failures: [] } }
 
+  var failures = examples.values()
+  simple.add_missing_harms(edit failures, coverage, trace, load)
   failures.sort_by(failure => (failure.crash.faults.size, failure.crash.cut))
-  Findings { coverage: search.coverage, failing, failures }
+  Findings { coverage, failing, failures }
 }
 
-pub type Outcome = loss(Failure) | no_loss(Coverage)
+pub type Outcome = loss(Crash) | no_loss(Coverage)
 
 // Tries the same disks as `explore`, but stops at the first that loses progress, and shrinks
 // nothing.
 pub fn find_loss(trace: Trace, limit: Int, load: pure fn([Content]) -> Loaded) -> Outcome {
   require limit > 0
-  claim if result is :no_loss(coverage) {
-    every cut in 0..=trace.steps.size {
-      every image: Image {
-        if trace.can_leave(cut, image) and not coverage.is_unfinished(cut) {
-          load(image).harm(trace.confirmed_save(cut)) is none
-        }
-      }
-    }
+  claim if result is :no_loss(coverage) { are_finished_cuts_safe(coverage, trace, load) }
+  claim if result is :loss(crash) {
+    crash.is_possible(trace) and shrink.harm_of(crash, trace, load) is not none
   }
 
-  claim if result is :loss(Failure { crash, harm }) {
-    crash.is_possible(trace) and shrink.harm_of(crash, trace, load) == harm
-  }
-
-  confirmed_at = List.filled_by(trace.steps.size + 1, cut => trace.confirmed_save(cut))
-  var search = Search.new(trace, limit)
-  while search.next() {
-    invariant every visit in search.visits {
-      visit.cut <= trace.steps.size
-        and load(visit.image).harm(trace.confirmed_save(visit.cut)) is none
-    }
-
-    if load(search.image()).harm(confirmed_at[search.cut]) is not none {
-      crash = Crash.explaining(trace, search.cut, search.image())
-      harm = shrink.harm_of(crash, trace, load) else panic("the crash leaves this very disk")
-      return :loss(Failure { crash, harm })
-    }
-  }
-
-  :no_loss(search.coverage)
+  var losses = Losses.new(trace, limit)
+  if losses.next(load) is none { return :no_loss(losses.search.coverage) }
+  crash = losses.crash()
+  if shrink.harm_of(crash, trace, load) is none { panic("the crash leaves this very disk") }
+  :loss(crash)
 }
 
 // A failing state, apart from which sectors of its writes are missing. If two long writes have to

@@ -84,7 +84,7 @@ pub fn Search.new(trace: Trace, limit: Int) -> Search {
 pub fn Search.image(self) -> [Content] { @walk.image }
 
 // Moves to the next state that isn't a duplicate, or returns false if there's none left.
-// It's inline, as it runs for every disk and wouldn't be inlined in two callers otherwise.
+// It's inline, as it runs for every disk.
 pub inline fn Search.next(edit self) -> Bool {
   claim identical(@trace, old @trace)
   claim @visits
