@@ -1,8 +1,9 @@
 // Runs a loader on every state of a trace, and finds each way that it loses progress.
 import ./crash { Crash }
 import ./disk { Content, Image }
-import ./game { Harm, Loaded }
+import ./game { Loaded }
 import ./losses { Losses, are_finished_cuts_safe }
+import ./shortcuts { Shrinker }
 import ./shrink { Failure }
 import ./simple
 import ./states { Coverage }
@@ -39,31 +40,18 @@ pub fn explore(trace: Trace, limit: Int, load: pure fn([Content]) -> Loaded) -> 
   }
 
   var failing = 0, examples = Map<Way, Failure>()
-  var shrunk = Set<Shape>()
-  var known = shrink.Known(), known_cut = 0
-  var losses = Losses.new(trace, limit)
+  var losses = Losses.new(trace, limit), shrinker = Shrinker.new()
   while losses.next(load) is some(harm) {
     invariant every _, example in examples { example.is_minimal(trace, load) }
 
     // Any failing disk leaves an example to show.
     invariant failing >= 0 and (failing > 0) == (examples.size > 0)
-    invariant if failing == 0 { shrunk.size == 0 and losses.is_at_start() }
+    invariant if failing == 0 { losses.is_at_start() and shrinker.is_unused() }
 
     failing += 1
-
-    // Most failing states only add damage to a simpler one that does the same harm, and has had its
-    // own visit. Shrinking those would be slow. The very first is always shrunk.
-    if failing > 1 and losses.has_simpler(harm, load) { continue }
-
-    crash = losses.crash()
-    cut = crash.cut
-    steps = crash.faults.map(fault => fault.step())
-    if steps.size > 1 and not shrunk.add(Shape { cut, harm, steps }) { continue }
-
-    // What's known is of little use to a later cut, and would pile up.
-    if replace(edit known_cut, cut) != cut { known.clear() }
-    failure = shrink.shrink(crash, trace, edit known, load)
-    ways.keep_best(edit examples, failure, trace)
+    if shrinker.shrink_if_new(edit losses, harm, load) is some(failure) {
+      ways.keep_best(edit examples, failure, trace)
+    }
   }
 
   // If no disk failed, there's no harm to miss, and looking for one would only take time.
@@ -93,8 +81,3 @@ pub fn find_loss(trace: Trace, limit: Int, load: pure fn([Content]) -> Loaded) -
   if shrink.harm_of(crash, trace, load) is none { panic("the crash leaves this very disk") }
   :loss(crash)
 }
-
-// A failing state, apart from which sectors of its writes are missing. If two long writes have to
-// tear together, there's a state for each pair of sectors, and only one of them is shrunk. States
-// with a single tear are few, so they're all shrunk.
-data Shape { cut: Size, harm: Harm, steps: List<Size> }

@@ -1,4 +1,5 @@
 import ./brute_force { Moves, brute_force, disks_to_try, events_of, script, sector_count }
+import ./game { Harm }
 import ./plain_disk { plain_replay, possible_faults }
 import ./routines/catalog { BuiltIn }
 import ./session { Session }
