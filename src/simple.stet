@@ -71,7 +71,7 @@ fn tie_break(crash: Crash) -> (Size, Bool, Size, Size) {
   }
 }
 
-// Returns those at the finished cuts.
+// Returns the simple failures at the finished cuts. Their order doesn't matter.
 fn simple_failures(
   coverage: Coverage,
   trace: Trace,
@@ -120,7 +120,7 @@ fn failures_at(cut: Size, trace: Trace, load: pure fn([Content]) -> Loaded) -> L
   }
 
   var failures = List<Failure>()
-  crashes = losses_and_tears(trace, cut).map(fault => Crash { cut, faults: [fault] })
+  crashes = lost_writes_and_tears(trace, cut).map(fault => Crash { cut, faults: [fault] })
   for at, crash in crashes {
     invariant every done in crashes[..at] {
       if harm_of(done, trace, load) is some(harm) { failures.any(failure => failure.harm == harm) }
@@ -144,7 +144,7 @@ fn failures_at(cut: Size, trace: Trace, load: pure fn([Content]) -> Loaded) -> L
 
 // Returns each lost write and torn sector that the cut allows. A write that a later one replaces is
 // left out, as no single fault on it shows, and there can be hundreds.
-fn losses_and_tears(trace: Trace, cut: Size) -> List<Fault> {
+fn lost_writes_and_tears(trace: Trace, cut: Size) -> List<Fault> {
   require cut <= trace.steps.size
   claim every fault: Fault {
     if fault is not :late(_, _) and fault.why_impossible(trace, cut) is none {
@@ -152,23 +152,23 @@ fn losses_and_tears(trace: Trace, cut: Size) -> List<Fault> {
     }
   }
 
-  var losses = List<Fault>(), tears = List<Fault>()
+  var faults = List<Fault>()
   for step in trace.flushed_steps(cut)..cut {
     invariant every fault: Fault {
       if fault.step() < step
           and fault is not :late(_, _)
           and fault.why_impossible(trace, cut) is none {
-        losses.has(fault) or tears.has(fault) or is_replaced(trace, fault.step(), cut)
+        faults.has(fault) or is_replaced(trace, fault.step(), cut)
       }
     }
 
     :write(write) = trace.steps[step].action else continue
     if is_replaced(trace, step, cut) { continue }
-    losses.push(:lost(step))
-    tears.append(tears_of(step, write))
+    faults.push(:lost(step))
+    faults.append(tears_of(step, write))
   }
 
-  losses + tears
+  faults
 }
 
 fn tears_of(step: Size, write: Write) -> List<Fault> {
