@@ -1,55 +1,108 @@
 # Save Game Crash Explorer
-What happens if the power fails halfway through a save? This command runs save routines on a simulated disk, tries every state that a power cut could leave, and runs the routine's loader on each. Each way that progress gets lost is shrunk, and told as a short timeline.
+What happens if the power fails halfway through saving your game? You describe your save routine in a short text file. This command runs it on a simulated disk, tries every state that a power cut could leave, and runs your loader on each. If progress can be lost, it shows you how, as a short timeline.
 
-"Safe" covers one power cut. It doesn't cover a second one, while the game recovers from the first or in a later save.
+## Checking your own routine
+Build the command, from the top of this project:
 
     stet build -o tmp/crash-explorer
     export PATH="$PWD/tmp:$PATH"
 
-    crash-explorer list                       # the built-in routines: 3 are sound and 9 are broken
-    crash-explorer check                      # explore them all
-    crash-explorer check slots --sectors 16   # 393,217 disks, in under a second
-    crash-explorer check mirror-no-barrier
+Then describe your routine in a file whose name ends in `.routine`. This is examples/backup.routine:
 
-The last of those prints:
+    # Write the main copy and a backup. This has a bug.
+    copy main
+    copy backup
 
-    == mirror-no-barrier: LOSES PROGRESS in 1 way
-    Like mirror, but writes both copies before it flushes.
+    save
+      write main
+      write backup
+      flush
+      confirm
+
+    load whole main
+    load whole backup
+
+It keeps two copies of the game on the disk. Each save writes both, waits with `flush` until they're really on the disk, and then uses `confirm` to tell the player that the game is saved. The loader takes the main copy if its checksum fits, and otherwise tries the backup. You don't supply any game data, as the program makes up a small game with a hero, some rooms and gold.
+
+Check the routine:
+
+    crash-explorer check examples/backup.routine
+
+That prints:
+
+    == examples/backup.routine: LOSES PROGRESS in 1 way
+    From a file, over 3 saves.
     Disks: 21,505 tried, 4,744 failed, 230 skipped as duplicates.
 
       1. All progress is gone
          ...  save 1 is confirmed and flushed
-           5  save 2  write main copy to sectors 0-6  TEARS, losing sector 0
-           6  save 2  write backup to sectors 7-13    TEARS, losing sector 7
+           5  save 2  write main to sectors 0-6     TEARS, losing sector 0
+           6  save 2  write backup to sectors 7-13  TEARS, losing sector 7
               POWER CUT
          The game finds no save, though save 1 was confirmed.
-         Replay: crash-explorer replay mirror-no-barrier 6 torn:5:0 torn:6:7 --saves 3 --sectors 6
+         Replay: crash-explorer replay examples/backup.routine 6 torn:5:0 torn:6:7 --saves 3 --sectors 6
 
-Run that replay to see it again, or take out a fault and watch the save survive:
+### Reading a failure
+The first line is the verdict. The counts are of the disks that a power cut could leave, and a *duplicate* is one that was already tried for an earlier power cut. Many disks fail for the same reason, so the report groups them into *ways*, and shows one example of each.
 
-    crash-explorer replay mirror-no-barrier 6 torn:5:0
+A way's title is its *harm*. There are three: the game loads corrupt progress, a confirmed save is rolled back to an older one, or all progress is gone.
 
-| Fault | What happens to the write in that step |
-|-|-|
-| `lost:STEP` | None of it lands |
-| `torn:STEP:SECTOR` | That sector doesn't land |
-| `late:STEP:LATER` | It's held back until the write in step LATER has had its turn |
+The timeline numbers the routine's steps, counting on from one save to the next. A write is *pending* until a flush after it has finished, and the words in capitals say what the power cut did to a pending write. Those are the failure's *faults*. Here the power fails after step 6, while both writes are pending. Each of them loses a sector, so neither checksum fits, and the game finds no save.
+
+The last line is a command that replays the failure. It gives the step that the power fails after, and then the faults:
+
+| Fault | In a timeline | What happens to the write in that step |
+|-|-|-|
+| `lost:STEP` | VANISHES | None of it lands on the disk. |
+| `torn:STEP:SECTOR` | TEARS | That sector doesn't land. |
+| `late:STEP:LATER` | LANDS LATE | It's held back until the write in step LATER has had its turn. |
+
+A failure needs every one of its faults. Take one out of the replay, and the game survives:
+
+    crash-explorer replay examples/backup.routine 6 torn:5:0
+
+That prints:
+
+    ...  save 1 is confirmed and flushed
+      5  save 2  write main to sectors 0-6     TEARS, losing sector 0
+      6  save 2  write backup to sectors 7-13  lands
+         POWER CUT
+    The game loads save 2, and no confirmed save is lost.
+
+### Fixing it
+The bug is that both copies are pending at once. Add a `flush` line after `write main`, and check the file again:
+
+    == examples/backup.routine: safe
+    From a file, over 3 saves.
+    Disks: 446 tried, 0 failed, 12 skipped as duplicates.
+
+"Safe" covers one power cut. It doesn't cover a second one, while the game recovers from the first or in a later save.
+
+## Commands and options
+The program also has twelve built-in routines, of which three are sound and nine are broken. You can name one wherever you can name a file, and `check` takes any mix of the two.
+
+    crash-explorer list                       # Describes the built-in routines.
+    crash-explorer check                      # Checks them all.
+    crash-explorer check slots --sectors 16   # Tries 393,217 disks, in under a second.
 
 | Option | Default | Meaning |
 |-|-|-|
-| `--saves` | 3, or for a file, twice its lists and one more | How many times the game is saved, from 1 to 32 |
+| `--saves` | 3, or for a file, twice its lists of steps and one more | How many times the game is saved, from 1 to 32 |
 | `--sectors` | 6 | How many sectors of 64 bytes the game fills, from 2 to 64 |
-| `--limit` | 1,000,000 | The most states that `check` tries for a cut after any one step |
+| `--limit` | 1,000,000 | The most states that `check` tries for a power cut after any one step |
 | `--spare-flushes` | Off | Has `check` name the flushes that a safe file could do without |
 
-There are three harms: corrupt progress, a confirmed save that's rolled back, and all progress gone. A report names every harm that a simple failure does at a finished cut. A failure is *simple* if it has no fault, or just one lost write or torn sector, without which the game loads properly. **A harm that no simple failure does can be missing altogether,** such as one that takes two faults, so check again after each fix.
+The exit code is 0 if no progress is lost, and 1 if some is. It's 2 for a bad command line, a refused file or a fault that can't happen. It's 3 if no failure was found but a save had too many states to finish. It's 74 if the output couldn't be written, and 141 if its pipe was closed.
 
-Each pending sector about doubles a cut's states. Past the limit, `check` tries those with the fewest stale sectors, and names the save as unfinished.
+## What a report can miss
+**A save can have too many states to finish.** A *cut* is a power cut after one particular step, and each sector of a pending write about doubles the states that it could leave. A cut is *finished* if all of those were tried. If there are more than `--limit`, `check` tries the ones with the fewest *stale* sectors, which are those that missed the last write to them. The report then names the save as unfinished, and never calls the routine safe.
 
-The exit code is 0 if no progress is lost, 1 if some is, 2 for a bad command line, a refused file or a fault that can't happen, and 3 if no failure was found but a save is unfinished. It's 74 if the output couldn't be written, and 141 if its pipe was closed.
+**One bug can hide another, so check again after each fix.** A failure is *simple* if it has no fault, or just one lost write or torn sector, without which the game loads properly. A report names every harm that a simple failure does at a finished cut. A harm that no simple failure does can be missing altogether, such as one that takes two faults.
 
-## Checking your own routine
-Wherever `check` and `replay` take a routine, a word that ends in `.routine` is a file's path. Files and built-in names can be mixed. This is examples/rename.routine:
+**A small game can hide a bug.** `--limit` is for each step, so a long file that seldom flushes can take many minutes. Start with `--sectors 2 --limit 1000`, but don't stop at that run's "safe".
+
+## Writing a routine file
+A file has places, then lists of steps, then load lines, with each item on its own line. Blank lines, extra white space and anything from `#` on are ignored. This is examples/rename.routine, which has three places, two lists and one load line:
 
     # Write a spare copy, and then switch to it, as a rename does.
     copy a
@@ -79,8 +132,6 @@ Wherever `check` and `replay` take a routine, a word that ends in `.routine` is 
 
 Take out the first `flush` of each list, and it loses progress in 3 ways.
 
-A file has places, then lists of steps, then load lines, with each item on its own line. Blank lines, extra white space and anything from `#` on are ignored.
-
 **Places** lie on the disk in the order given, from sector 0. Each has its own one-word name.
 
 | Place | What it is |
@@ -88,7 +139,7 @@ A file has places, then lists of steps, then load lines, with each item on its o
 | `copy NAME` | A header sector, with a save's number and that save's checksum, and then the game's sectors |
 | `pointer NAME` | One sector, which says only which copy it points at |
 
-**Steps.** The line `save` begins a list. Saves take the lists in turn, going round. Without `--saves`, a file gets twice as many saves as it has lists, and one more, in both `check` and `replay`. So every list is also tried on what its own last turn left. Built-in routines get 3, so give `--saves` to compare a file's counts with theirs.
+**Steps** come in lists, each of which begins with the line `save`. Saves take the lists in turn, going round. Without `--saves`, a file gets twice as many saves as it has lists, and one more, in both `check` and `replay`. So every list is also tried on what its own last turn left. Built-in routines get 3, so give `--saves` to compare a file's counts with theirs.
 
 | Step | What it does |
 |-|-|
@@ -101,7 +152,7 @@ A file has places, then lists of steps, then load lines, with each item on its o
 
 A timeline calls a write by its words after `write`, unless the line ends with `as` and other words to call it by. Writes that are called the same are one kind when ways are told apart, so the example's `as spare copy` keeps one bug from being told for both `a` and `b`.
 
-**Loading.** `load HOW PLACE...` ranks the named copies that have a header by save number, highest first, with ties in the order named. A pointer stands for its copy, or for none while it's blank. The first line to take a copy decides. If none does, the game finds no save.
+**Load lines** are written `load HOW PLACE...`. Each ranks the named copies that have a header by save number, highest first, with ties in the order named. A pointer stands for its copy, or for none while it's blank. The first line to take a copy decides. If none does, the game finds no save.
 
 | HOW | What it takes |
 |-|-|
@@ -110,8 +161,6 @@ A timeline calls a write by its words after `write`, unless the line ends with `
 | `unchecked` | The very first, as it is |
 
 A file may have up to 8 places, 8 lists of 1 to 16 steps, and 8 load lines. It needs a `confirm` somewhere, and a load line. Any other file, or one that can't be read, is refused, and no routine is run. The message says why, and gives the path, as `PATH:LINE` if a line is at fault.
-
-`--limit` is for each step, so a long file that seldom flushes can take many minutes. Start with `--sectors 2 --limit 1000`, but don't stop at that run's "safe": so small a game can hide a bug.
 
 ## Which flushes can go
 Every flush stalls the game. With `--spare-flushes`, `check` names those that a safe file could do without. This is examples/twice.routine:

@@ -4,13 +4,34 @@ import /src/main { with_tool }
 import ./common { rename_file }
 
 const readme: Str = embed "../../README.md"
+const backup_file: Str = embed "../../examples/backup.routine"
 const twice_file: Str = embed "../../examples/twice.routine"
 
 fn indented(text: Str) -> Text {
   text.lines().map(line => if line.is_empty() { "\n" } else { "    {line}\n" }).join("")
 }
 
-test "the README shows the example file, and what checking it prints" with scenarios {
+test "the README's first routine fails, replays and is fixed just as it shows" with scenarios {
+  with_tool(() => {
+    write_file("examples/backup.routine", backup_file)
+    expect readme.contains(indented(backup_file))
+
+    check = "check examples/backup.routine"
+    for (command, exit_code) in [(check, 1), ("replay examples/backup.routine 6 torn:5:0", 0)] {
+      result = run_command(command)
+      expect Int(result.exit_code) == exit_code
+      expect readme.contains(
+        "    crash-explorer {command}\n\nThat prints:\n\n{indented(result.stdout)}\n"
+      )
+    }
+
+    write_file("examples/backup.routine", backup_file.replace("write main", "write main\nflush"))
+    fixed = run_command(check)
+    expect fixed.exit_code == 0 and readme.contains(indented(fixed.stdout))
+  })
+}
+
+test "the README shows a routine that renames, and what checking it prints" with scenarios {
   with_tool(() => {
     write_file("examples/rename.routine", rename_file)
     result = run_command("check examples/rename.routine")
