@@ -99,7 +99,9 @@ The exit code is 0 if no progress is lost, and 1 if some is. It's 2 for a bad co
 
 **One bug can hide another, so check again after each fix.** A failure is *simple* if it has no fault, or just one lost write or torn sector, without which the game loads properly. A report names every harm that a simple failure does at a finished cut. A harm that no simple failure does can be missing altogether, such as one that takes two faults.
 
-**A small game can hide a bug.** `--limit` is for each step, so a long file that seldom flushes can take many minutes. Start with `--sectors 2 --limit 1000`, but don't stop at that run's "safe".
+**A higher limit can show fewer ways.** "At least 2 ways" can become "1 way" under a higher `--limit`. More cuts are then finished, so a later cut's disk may be skipped as a duplicate, and its way with it. The way that drops out is still real, and its replay still fails.
+
+**A small game can hide a bug.** `--limit` is for each step, so a long file that seldom flushes can take many minutes. Start with `--sectors 2 --limit 1000`, but don't stop at that run's "safe". In a game of two sectors, a save may change just one of them, so its data can't tear into a mix of two saves.
 
 ## Writing a routine file
 A file has places, then lists of steps, then load lines, with each item on its own line. Blank lines, extra white space and anything from `#` on are ignored. This is examples/rename.routine, which has three places, two lists and one load line:

@@ -31,6 +31,37 @@ test "a sound file is reported as safe" with scenarios {
   })
 }
 
+test "a game of two sectors can hide a bug, as a save may change just one of them" with scenarios {
+  with_tool(() => {
+    // Save 3 overwrites b while the pointer is at it.
+    write_file(
+      "overwrite.routine",
+      """
+        copy a
+        copy b
+        pointer p
+        save
+          write a
+          write b
+          flush
+          write p -> a
+          flush
+          confirm
+        save
+          write b
+          flush
+          write p -> b
+          flush
+          confirm
+        load unchecked p
+        """,
+    )
+    expect run_command("check overwrite.routine --saves 3 --sectors 2").exit_code == 0
+    larger = run_command("check overwrite.routine --saves 3")
+    expect larger.exit_code == 1 and larger.stdout.contains("1. Corrupt progress\n")
+  })
+}
+
 test "a save with too many states is named, and the routine isn't called safe" with scenarios {
   with_tool(() => {
     expect run_command("check slots --saves 1 --sectors 2 --limit 7") == CommandResult {

@@ -155,6 +155,7 @@ test "a higher limit can show fewer ways, as duplicates are then skipped" with s
 
     expect run_command("check -- -again.routine").stdout
       .starts_with("== -again.routine: LOSES PROGRESS in 1 way\n")
+    expect run_command("replay ./-again.routine 6 lost:5").exit_code == 1
   })
 }
 
