@@ -200,57 +200,41 @@ The answer is for the run's own `--saves`, `--sectors` and `--limit`. With too f
 
 That number is the largest cut's in any save, so a limit that high settles it. The report says "No spare flush was found." only if no flush gets either kind of line. Each flush can take as long to judge as the file would take to check without it, which can be far longer than with it.
 
-## How it works
-Pending writes can vanish, tear and land in any order, so each sector independently ends up with its flushed bytes or those of one pending write. src/walk.stet goes through those combinations by changing one entry at a time in a table over shared sector contents. A duplicate is recognized by asking whether an earlier cut could leave the same disk, so no disk is stored or hashed, and memory doesn't grow with their number.
-
-For a routine that a file can't describe, write its `save` and `load` in src/routines/, and add it to catalog.stet there.
-
 ## What's proved
-These hold for runs that end without a panic, and only for the run's own `--saves` and `--sectors`. A file that's safe, or a flush that's spare, may not be with more saves or a larger game. The default `--saves` takes each list twice, but isn't proved to be enough.
+Stet's compiler proves the promises below for every routine, whether it's built in or read from a file. A *crash* here is one power cut, with its faults.
 
-A *trace* is the record of a routine's writes, flushes and confirmations. A *crash* is one power cut, with its faults. A cut *could leave* a disk if each sector holds what it did at the last completed flush, or what a pending write puts there.
+The proofs have three limits in common. They hold for runs that end without a panic. They don't cover the command line or any printed text, so they're about the findings that the report is written from. And they hold only for the run's own `--saves` and `--sectors`: a file that's safe, or a flush that's spare, may not be with more saves or a larger game. The default `--saves` takes each list twice, but isn't proved to be enough.
 
-For every routine, built in or from a file:
+**Safe means safe.** If the verdict is "safe", no crash loses progress, and `check` only chooses exit code 0 if that's so of every routine that it ran. Given the verdicts, the code is 0 if all are safe, 1 if any loses progress, and otherwise 3. A load counts as harmless in just two cases. Either it's a real save, byte for byte, and no older than the last that was confirmed, or it finds nothing and nothing was confirmed. A real save is never called corrupt.
 
-- **Safe means safe.** If the verdict is "safe", no crash loses progress. `check` only exits with 0 if that's so of every routine that it ran.
-- **Failures are real and minimal.** Each failure that's handed to the report can happen, and does the harm that it's labeled with when it's replayed. Without any one of its faults, the game loads properly. The verdict is "loses progress" exactly if there's such a failure.
-- **No disk is missed.** The search only tries disks that a cut could leave, and tries them all unless it lists that cut as unfinished. It only skips a disk that it has already tried with the same save confirmed. If one of a finished cut's disks loses progress, there's at least one failure to show. That the report has *each* way isn't proved.
-- **No simple failure's harm is left out.** If a simple failure does a harm at a cut that isn't listed as unfinished, the report is handed a failure with that harm, even if the disk is a duplicate. Which example is chosen is only tested.
-- **No flush is undone,** on a disk that's tried or one that's replayed. Once a flush has followed a write, its sectors hold that write or a later one, and a fault on it is refused.
-- **Faults do what the table says.** After a replay, each sector holds the last pending write to reach it, or what was flushed if none does. Writes that aren't late land in order, and a late one lands after the write that it waits for. Every disk that a cut could leave is the replay of some crash.
-- **Harm is judged exactly.** A load is harmless in just two cases: it's a real save, byte for byte, and no older than the last that was confirmed; or it finds nothing, and nothing was confirmed. A real save is never called corrupt.
-- **The trace is faithful.** It records each write's own bytes, and each flush and confirmation as it's made.
-- **A timeline starts early enough.** The steps that it leaves out have no pending write, and belong to no save after the last that they confirm.
-- **The exit code** is 0 if every verdict is safe, 1 if any loses progress, and otherwise 3.
+**Failures are real and minimal.** Each failure can happen, and does the harm that it's labeled with when it's replayed. Without any one of its faults, the game loads properly. The verdict is "loses progress" exactly if there's such a failure to show. Its timeline starts early enough: the steps that it leaves out have no pending write, and belong to no save after the last that they confirm.
 
-For routine files:
+**Nothing is missed silently.** The search only tries disks that a cut could leave, and tries them all unless it lists that cut as unfinished. It only skips a disk that it has already tried with the same save confirmed. If a disk at a finished cut loses progress, there's at least one failure to show, and there's one for each harm that a simple failure does at such a cut, even on a duplicate disk. It isn't proved that the report has *each* way. The proofs would also let the search give up on any cut, as long as it said so.
 
-- **Spare means spare.** If a flush is found spare, one of the saves takes its list, and no crash loses progress when the file is run without it. Each line that's named holds a `flush`. That skipping a flush keeps the other steps as they were is only tested.
-- **A flush that isn't named is needed.** If spare flushes are looked for, each flush that the saves take is handed to the report, or else some crash loses progress without it. That a flush is only left unjudged when `--limit` is the reason is only tested, as are its number of states and the order of the lines.
-- **`--spare-flushes` changes no other finding.** Spare flushes are looked for just when they're asked for and the file is safe.
-- **Reading a file's text never panics,** whatever its bytes. What it accepts is within the limits, has a `confirm` and a load line, and only writes to places of the right kind. That it accepts every good file, and reads each line as it's meant, is only tested.
-- **A save takes just its list's steps,** in order, with the lists taken in turn. Each write has its name, and covers just the sectors that it names. The bytes that it writes are only tested.
-- **The loader follows the ranking.** Given a line's HOW, its copies, their numbers and which checksums fit, it picks just the copy that the table says, if there is one. The first line to take a copy decides. Gathering those facts from the line and the disk, pointers included, and reading the chosen copy, are only tested.
+**The simulated disk keeps its rules.** It records each write's own bytes, and each flush and confirmation as it's made. A cut could leave a disk if each sector holds what it did at the last completed flush, or what a pending write puts there, and every such disk is the replay of some crash. So no flush is undone, on a disk that's tried or one that's replayed, and a fault on a flushed write is refused. After a replay, each sector holds the last pending write to reach it, or what was flushed if none does. Writes that aren't late land in order, and a late one lands after the write that it waits for. The proof leaves the order of several late writes partly open, and doesn't cover reading a disk's bytes.
 
-The proofs don't cover the command line, any printed text, or reading a disk's bytes. Nor do they say that a built-in routine does what `list` says, or that a routine is handed each of the game's saves under the right number.
+**Spare means spare.** A flush is only called spare if one of the saves takes it, and no crash loses progress when the file is run without it. Each flush that the saves take and that isn't named is needed, and the crash that shows this is replayed and checked on every call. Each line that's named holds a `flush`. Flushes are judged just when you ask and the file is safe, and that changes no other finding. That skipping a flush keeps the other steps as they were is only tested.
+
+**A file's steps and load lines are followed.** Reading a file's text never panics, whatever its bytes. A file that's accepted is within the limits, has a `confirm` and a load line, and only writes to places of the right kind. Each save takes just its list's steps, in order, with the lists taken in turn, and each write has its name and covers just the sectors that it names. Given a load line's copies, their numbers and which checksums fit, the loader picks the copy that the table says, and the first line to take a copy decides. The jobs around these are only tested, as the next section says.
 
 ## What's only tested
-- The disks that a cut could leave are those that brute force reaches, by trying every order and every tear. That's compared on generated traces of three and six sectors, on every trace of four steps from a small set, and on each routine's own trace for small games.
-- The search ends, tries no disk twice between confirmations unless a cut was unfinished, and lists just the cuts that are over the limit. The proofs would let it give up on any cut, as long as it said so.
-- The counts of disks that were tried, failed and skipped.
-- Each way that takes one lost write or one torn sector is reported, if its cut is finished, its disk isn't a duplicate and it doesn't shrink to something else.
-- Only the simplest failing disks are shrunk, so a way that takes several faults can be hidden by another, and its harm with it. For the routines here, on small games, shrinking them all finds no other way.
-- A replay agrees with a plain model of a disk, with many faults at once, and accepts just the faults that the model does. That settles the order of several late writes, which the proof leaves partly open.
-- Following a timeline by hand leaves the disk that was replayed, and its last lines say what the game loads from that.
-- The report gives each routine's verdict, tells each failure, and names just the saves that are too large.
-- Each replay command in the report prints the timeline above it and exits with 1, and loses no progress with any one fault taken out.
-- The sound routines are safe, and each broken one does the harm that's expected. Large games can't be finished, so there `slots` and `mirror` rest on a checksum of 96 bits.
-- Generated files save and load as a plain model of the format does. With a stray word in one, it's run or refused, and nothing panics.
-- Each built-in routine, written as a file and given as many saves, gets the same verdict. It gets the same counts and failures too, apart from the journals, whose markers hold no save number as a file's headers do.
-- A file that's safe at the default `--saves` is safe with 32. That's only tried on rings of 2 to 5 copies behind a pointer, with one step taken out.
-- Each kind of bad file is refused at the right line, and a replay command runs in a real shell, whatever the path.
-- The flushes that are called spare are just those that brute force can do without, within the limit, on generated variants of four sound routines. One with too many states to judge gets the size of brute force's largest cut. The option adds nothing to a report but its own lines.
-- The shrinker's shortcuts don't change what a crash shrinks to.
-- The built program's speed (test/speed.sh, and slow/most_saves.sh for the longest file).
+**The report.** Tests check its verdicts, its counts of disks, the saves that it names as unfinished, and which example it shows for a way. Following a timeline by hand leaves the disk that was replayed, and its last lines say what the game loads from that. Each replay command prints the timeline above it, exits with 1, and loses no progress with any one fault taken out. It runs in a real shell, whatever the path.
 
-At run time, every replay checks that its faults can happen, and the shrinker checks that the crash it's given loses progress. The crash that shows a flush to be needed is replayed and checked in the same way.
+**Which ways are found.** Each way that takes one lost write or one torn sector is reported, if its cut is finished, its disk isn't a duplicate, and it doesn't shrink to something else. (To *shrink* a failure is to simplify it until it needs each of its faults.) Only the simplest failing disks are shrunk, so a way that takes several faults can be hidden by another, and its harm with it. For the built-in routines, on small games, shrinking them all finds no other way. The shrinker's shortcuts don't change what a crash shrinks to, and it checks on every call that the crash it's given loses progress.
+
+**Reading and running a file.** It's only tested that every good file is accepted, that each line is read as it's meant, and that each kind of bad file is refused at the right line. So are the bytes that a write puts down, and how the loader gathers its facts from a line and the disk, follows a pointer and reads the chosen copy. Generated files save and load as a plain model of the format does, and one with a stray word is run or refused without a panic. A file that's safe at the default `--saves` is safe with 32, but that's only tried on rings of 2 to 5 copies behind a pointer, with one step taken out.
+
+**The search, against brute force.** The disks that a cut could leave are those that brute force reaches, by trying every order and every tear. That's compared on generated runs on disks of three and six sectors, on every run of four steps from a small set, and on each built-in routine with a small game. The search ends, lists just the cuts that are over the limit, and tries no disk twice between confirmations unless a cut was unfinished. A replay agrees with a plain model of a disk, even with many faults and several late writes, and accepts just the faults that the model does. Every replay also checks that its faults can happen.
+
+**Judging flushes.** On generated variants of four sound routines, the flushes that are called spare are just those that brute force can do without, within the limit, and they come in the file's order. A flush is only left unjudged when `--limit` is the reason, and then gets the size of brute force's largest cut. The option adds nothing to a report but its own lines.
+
+**The built-in routines.** The sound ones are safe, and each broken one does the harm that's expected. It isn't proved that they do what `list` says, or that any routine is handed each of the game's saves under the right number. Large games can't be finished, so there `slots` and `mirror` rest on a checksum of 96 bits. Written as a file and given as many saves, each gets the same verdict. It gets the same counts and failures too, apart from the journals, whose markers hold no save number as a file's headers do.
+
+**Speed.** test/speed.sh times the built program, and slow/most_saves.sh does so for the longest file.
+
+## Working on the program
+Pending writes can vanish, tear and land in any order, so each sector independently ends up with its flushed bytes or those of one pending write. src/walk.stet goes through those combinations by changing one entry at a time in a table over shared sector contents. A duplicate is recognized by asking whether an earlier cut could leave the same disk, so no disk is stored or hashed, and memory doesn't grow with their number.
+
+Start reading at src/explore.stet, which takes each failing disk from src/losses.stet, has src/shortcuts.stet shrink it if it looks new, and keeps the example that src/ways.stet ranks best. The tests in src/end_to_end/ run the whole command, with a file for each subject. To check a change, run `stet prove --thorough` and then `stet test --thorough --scripts`. NOTES.md has the rules that a change has to keep.
+
+For a routine that a file can't describe, write its `save` and `load` in src/routines/, and add it to catalog.stet there.
