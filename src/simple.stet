@@ -54,7 +54,14 @@ pub fn add_missing_harms(
 
   candidates = simple_failures(coverage, trace, load)
     .sorted_by(failure => (ways.rank(failure, trace), tie_break(failure.crash)))
-  for candidate in candidates {
+
+  // Sorting loses no harm, and then each candidate's harm is named once it has had its turn.
+  prove are_harms_named(candidates, coverage, trace, load)
+  for turn, candidate in candidates {
+    invariant every done in candidates[..turn] {
+      failures.any(failure => failure.harm == done.harm)
+    }
+
     if failures.any(failure => failure.harm == candidate.harm) { continue }
     failures.push(shrink.preferring_reordering(candidate, trace, load))
   }
